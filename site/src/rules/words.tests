@@ -1,0 +1,15 @@
+expect parse("home") == [:h, :o, :m, :e]
+expect spell(parse("  HoMe ")) == "home"
+expect spell(parse("Zoë")) == "zoe"
+expect spell(parse("ÉLOÏSE")) == "eloise"
+expect spell(parse("hi")) == "hi"
+expect spell(parse("congratulate")) == "congratulate"
+
+expect parse("") fails WordError.too_short
+expect parse("é") fails WordError.too_short
+expect parse("congratulated") fails WordError.too_long
+expect parse("r2d2") fails WordError.not_a_letter('2')
+expect parse("thank you") fails WordError.not_a_letter(' ')
+expect parse("hi🎂") fails WordError.not_a_letter('🎂')
+
+test "a word reads back as it's spelled" (word: Word) { expect parse(spell(word)) == word }
