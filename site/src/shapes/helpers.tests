@@ -1,0 +1,30 @@
+import ./alphabet
+import ./geometry { Stroke }
+
+pub fn form(letter: Str, name: Str) -> List<Stroke> {
+  found = alphabet.forms.first_where(form => form.letter.name == letter and form.name == name)
+  (found else panic("no such form")).strokes
+}
+
+pub fn any_form(number: u8) -> List<Stroke> {
+  alphabet.forms[Int(number) % alphabet.forms.size].strokes
+}
+
+// Whether two drawings have the same strokes, in any order and in either direction.
+pub fn look_the_same(a: [Stroke], b: [Stroke]) -> Bool {
+  a.size == b.size
+    and a.all(stroke => has_stroke(b, stroke))
+    and b.all(stroke => has_stroke(a, stroke))
+}
+
+fn has_stroke(strokes: [Stroke], wanted: Stroke) -> Bool {
+  strokes.any(stroke => coincide(stroke, wanted) or coincide(stroke.reversed(), wanted))
+}
+
+fn coincide(a: Stroke, b: Stroke) -> Bool {
+  for i, point in a.points {
+    if point.distance(b.points[i]) > 0.001 { return false }
+  }
+
+  a.weight.is_near(b.weight, 0.001)
+}
