@@ -11,17 +11,14 @@ const listing: Str = embed "alphabet.txt"
 pub const forms: List<Form> =
   listing.lines().filter(line => not line.is_blank() and not line.starts_with("#")).map(parse_form)
 
-// The positions in `forms` of a letter's forms, with the plainest first.
-pub fn forms_of(letter: Letter) -> List<Size> {
-  var positions = List<Size>()
-  for position, form in forms {
-    if form.letter == letter { positions.push(position) }
-  }
+// A letter's forms, with the plainest first.
+pub fn forms_of(letter: Letter) -> List<Form> { forms.filter(form => form.letter == letter) }
 
-  positions
+// The position in `forms` of the one that alphabet.txt lists under this letter and name.
+pub fn find(letter: Str, name: Str) -> Size {
+  forms.find_where(form => form.letter.name == letter and form.name == name)
+    else panic("the alphabet has no such form")
 }
-
-pub fn plain(letter: Letter) -> List<Stroke> { forms[forms_of(letter)[0]].strokes }
 
 const half_letter_height = 50.0
 const steps_per_curve = 16

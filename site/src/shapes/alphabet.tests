@@ -22,3 +22,7 @@ test "a curve bends toward its control points" {
   middle = arch.points[7].toward(arch.points[8], 0.5)
   expect middle.distance(Point { x: 40, y: -60 }) < 1.0
 }
+
+test "no two forms of a letter have the same name" {
+  for position, form in forms { expect find(form.letter.name, form.name) == position }
+}

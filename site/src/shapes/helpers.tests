@@ -2,8 +2,7 @@ import ./alphabet
 import ./geometry { Stroke }
 
 pub fn form(letter: Str, name: Str) -> List<Stroke> {
-  found = alphabet.forms.first_where(form => form.letter.name == letter and form.name == name)
-  (found else panic("no such form")).strokes
+  alphabet.forms[alphabet.find(letter, name)].strokes
 }
 
 pub fn any_form(number: u8) -> List<Stroke> {

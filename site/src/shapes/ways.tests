@@ -1,0 +1,43 @@
+import ../rules/design { ways_per_pair }
+import ../rules/words
+import ./reader
+
+fn best(letters: Str) -> Strain {
+  word = words.known(letters)
+  strain_table.strain(Pair { upright: word[0], turned: word[1] })
+}
+
+test "the classic pairs are effortless" {
+  for letters in ["nu", "un", "dp", "bq", "mw", "hy", "oo", "ss", "xx", "zz", "ii", "nn", "hh"] {
+    expect best(letters) <= 5
+  }
+}
+
+test "pairs are ordered as an eye would order them" {
+  expect best("nu") < best("ae") < best("eo") < best("mi")
+  expect best("av") < best("ak")
+  expect best("bq") < best("bd")
+}
+
+test "every way of every pair can be slid to a clear reading of either letter" {
+  set_time_limit(120s)
+  for upright in Letter.all {
+    for turned in Letter.all {
+      pair = Pair { upright, turned }
+      for way in 0..ways_per_pair {
+        expect reader.read_as(upright, shape(pair, Tuning { way, lean: 0 })).doubt < 2.0
+        at_far_end = geometry.turn(shape(pair, Tuning { way, lean: 100 }))
+        expect reader.read_as(turned, at_far_end).doubt < 2.0
+      }
+    }
+  }
+}
+
+test "the table has each pair's least strained way" {
+  for upright in Letter.all {
+    for turned in Letter.all {
+      pair = Pair { upright, turned }
+      expect strain_table.strain(pair) == strain(pair, 0) <= strain(pair, 1) <= strain(pair, 2)
+    }
+  }
+}
