@@ -72,10 +72,14 @@ pub fn move_points(strokes: [Stroke], move: fn(Point) -> Point) -> List<Stroke> 
 // How far some strokes reach to each side.
 pub data Span { left: F64, right: F64 }
 
-pub fn Span.of(strokes: [Stroke]) -> Span {
+pub fn Span.of(strokes: [Stroke]) -> Span { Span.between(strokes, -F64.infinity(), F64.infinity()) }
+
+// Looks only between two heights. With no ink there, each side is infinitely far behind the other.
+pub fn Span.between(strokes: [Stroke], top: F64, bottom: F64) -> Span {
   var span = Span { left: F64.infinity(), right: -F64.infinity() }
   for stroke in strokes {
     for point in stroke.points {
+      if not (top <= point.y <= bottom) { continue }
       span.left = min(span.left, point.x)
       span.right = max(span.right, point.x)
     }

@@ -1,0 +1,52 @@
+// Lays out a card. Nothing here knows which way up the card is being held, so there's only one
+// drawing, and the turned view has to be a rotation of it.
+import ../rules/design { Design }
+import ../rules/words { Word }
+import ../shapes/alphabet
+import ../shapes/geometry { Point, Span, Stroke }
+import ../shapes/ways
+import ./ink { Mark }
+import ./spacing
+import ./style { Pen, Style }
+
+// The origin is the middle of the card.
+pub const width = 700.0
+pub const height = 420.0
+pub const corner_radius = 22.0
+pub const border_inset = 14.0
+
+const room_for_lettering = 560.0
+const largest_scale = 1.3
+const hint_scale = 0.17
+
+pub data Card { design: Design, style: Style }
+pub data Drawing { style: Style, lettering: List<Mark>, hints: List<Mark> }
+
+pub fn Drawing.of(card: Card) -> Drawing {
+  line = lettering(card.design)
+  scale = min(largest_scale, room_for_lettering / Span.of(line).width())
+  Drawing {
+    style: card.style,
+    lettering: ink.marks(line, card.style.pen, scale: scale),
+    hints: if card.style.has_hints { hints(card.design, card.style.pen) } else { [] },
+  }
+}
+
+pub fn lettering(design: Design) -> List<Stroke> {
+  pairs = design.pairs()
+  spacing.set_in_line(List.filled_by(pairs.size, i => ways.shape(pairs[i], design.tunings[i])))
+}
+
+// Each word goes in the corner that's at the top left when the lettering reads as that word.
+fn hints(design: Design, pen: Pen) -> List<Mark> {
+  corner = Point { x: 40.0 - width / 2.0, y: 46.0 - height / 2.0 }
+  word = ink.marks(plain_word(design.word), pen, scale: hint_scale, at: corner)
+  turned = geometry.turn(plain_word(design.partner))
+  word + ink.marks(turned, pen, scale: hint_scale, at: corner.turned())
+}
+
+// A word in ordinary small letters, which starts at the origin.
+fn plain_word(word: Word) -> List<Stroke> {
+  line = spacing.set_in_line(word.map(letter => alphabet.forms_of(letter)[0].strokes))
+  geometry.shift(line, -Span.of(line).left)
+}
