@@ -32,7 +32,7 @@ pub fn Drawing.of(card: Card) -> Drawing {
   }
 }
 
-pub fn lettering(design: Design) -> List<Stroke> {
+fn lettering(design: Design) -> List<Stroke> {
   pairs = design.pairs()
   spacing.set_in_line(List.filled_by(pairs.size, i => ways.shape(pairs[i], design.tunings[i])))
 }

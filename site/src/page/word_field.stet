@@ -1,0 +1,31 @@
+// The field in which someone types the word for their card.
+import ../rules/words { WordError, max_letters, min_letters }
+import ./studio
+
+pub view WordField() {
+  <div class="word-field">
+    <label for="word"><span class="step" aria-hidden="true">"1"</span>"Type a word"</label>
+    <input
+      id="word"
+      value={studio.typed}
+      on.input={studio.type_word(value)}
+      aria-invalid={studio.typing_problem is not none}
+      aria-describedby="word-problem"
+      autocomplete="off"
+      autocapitalize="none"
+      spellcheck="false"
+    />
+    <p id="word-problem" class="problem" role="status">
+      if studio.typing_problem is some(problem) { {explain(problem)} }
+    </p>
+  </div>
+}
+
+pub fn explain(problem: WordError) -> Text {
+  match problem {
+    :too_short => "Type at least {min_letters} letters."
+    :too_long => "A card has room for {max_letters} letters at most."
+    :not_a_letter(' ') => "Use just one word, with no spaces."
+    :not_a_letter(character) => "The pen can't draw “{character}”. Use the letters A to Z."
+  }
+}
