@@ -7,6 +7,7 @@
   --radius: 0.625rem;
 }
 
+html,
 body {
   background: light-dark(#f6f0e5, #171513);
 }
@@ -71,6 +72,17 @@ h2 {
   background: var(--primary);
   font: 700 0.8rem var(--font-sans);
   vertical-align: 0.1em;
+}
+
+.natural { --grade: light-dark(#1d7548, #6fd39c) }
+.easy { --grade: light-dark(#5c7412, #bdd565) }
+.strained { --grade: light-dark(#a35c00, #f2b556) }
+.tangled { --grade: light-dark(#bb2a2a, #ff8f85) }
+
+.specimen {
+  display: block;
+  width: 100%;
+  height: var(--specimen-height);
 }
 
 .problem {

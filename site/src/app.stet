@@ -1,4 +1,5 @@
 // A toy for making ambigrams: lettering that reads as another word when it's turned upside down.
+import ./page/partners { Partners }
 import ./page/stage { Stage }
 import ./page/word_field { WordField }
 
@@ -10,6 +11,7 @@ view Page() {
     </header>
     <div class="hunt">
       <WordField/>
+      <Partners/>
     </div>
     <div class="workshop">
       <Stage/>

@@ -23,7 +23,7 @@ pub data Card { design: Design, style: Style }
 pub data Drawing { style: Style, lettering: List<Mark>, hints: List<Mark> }
 
 pub fn Drawing.of(card: Card) -> Drawing {
-  line = lettering(card.design)
+  line = letter_strokes(card.design)
   scale = min(largest_scale, room_for_lettering / Span.of(line).width())
   Drawing {
     style: card.style,
@@ -32,7 +32,7 @@ pub fn Drawing.of(card: Card) -> Drawing {
   }
 }
 
-fn lettering(design: Design) -> List<Stroke> {
+pub fn letter_strokes(design: Design) -> List<Stroke> {
   pairs = design.pairs()
   spacing.set_in_line(List.filled_by(pairs.size, i => ways.shape(pairs[i], design.tunings[i])))
 }

@@ -7,7 +7,7 @@ fn design_of(word: Str, partner: Str) -> Design {
 }
 
 test "dun, turned over, is written unp" {
-  line = lettering(design_of("dun", "unp"))
+  line = letter_strokes(design_of("dun", "unp"))
   (d, u, n, p) = (form("d", "small"), form("u", "small"), form("n", "small"), form("p", "small"))
   expect look_the_same(line, spacing.set_in_line([d, u, n]))
   expect look_the_same(geometry.turn(line), spacing.set_in_line([u, n, p]))
@@ -17,8 +17,8 @@ test "a design, turned over, is the design of its words the other way round" {
   var forward = design_of("home", "away"), backward = design_of("away", "home")
   forward.tune(1, Tuning { way: 2, lean: 30 })
   backward.tune(2, Tuning { way: 2, lean: 70 })
-  expect look_the_same(geometry.turn(lettering(forward)), lettering(backward))
-  expect not look_the_same(lettering(forward), lettering(design_of("home", "away")))
+  expect look_the_same(geometry.turn(letter_strokes(forward)), letter_strokes(backward))
+  expect not look_the_same(letter_strokes(forward), letter_strokes(design_of("home", "away")))
 }
 
 test "any design has finite lettering between the ascender and the descender" (
@@ -27,7 +27,7 @@ test "any design has finite lettering between the ascender and the descender" (
 ) {
   var design = Design.of(word, word.sorted_by(letter => Int(letter))) else panic("same letters")
   for position in 0..word.size { design.tune(position, tuning) }
-  for stroke in lettering(design) {
+  for stroke in letter_strokes(design) {
     expect stroke.points.all(point => point.x.is_finite() and point.y.abs() <= 130.0)
   }
 }

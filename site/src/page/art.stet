@@ -2,6 +2,7 @@
 import ../card/drawing { Drawing, border_inset, corner_radius, height, width }
 import ../card/ink { Mark }
 import ../card/style { Pen }
+import ../shapes/geometry { Span, Stroke }
 
 pub view CardArt(drawing: Drawing) {
   live paper = drawing.style.paper
@@ -28,6 +29,17 @@ pub view CardArt(drawing: Drawing) {
   <g class="lettering" stroke={@paper.ink}>
     <Ink marks={drawing.lettering} pen={drawing.style.pen}/>
   </g>
+}
+
+// Some strokes by themselves, in the color of the text around them.
+pub view Specimen(strokes: [Stroke], pen: Pen, is_turned: Bool = false) {
+  live half_width = (Span.of(strokes).width() / 2.0 + 30.0).round()
+
+  <svg class="specimen" viewBox="{-@half_width} -112 {2.0 * @half_width} 224" aria-hidden="true">
+    <g stroke="currentColor" transform={if is_turned { "rotate(180)" } else { "rotate(0)" }}>
+      <Ink marks={ink.marks(strokes, pen)} pen={pen}/>
+    </g>
+  </svg>
 }
 
 // The marks take their color from the `stroke` of whatever they're drawn in.

@@ -13,8 +13,13 @@ pub var card = Card { design: pair("home", "away"), style: Style {} }
 pub var typed = words.spell(@card.design.word)
 pub live typing_problem = problem_with(@typed)
 
+// The designs that have been left for others, with the latest last. Going back to one brings back
+// its tuning, so trying another word or partner never costs any work.
+var drafts: List<Design> = []
+
 pub live word = @card.design.word
 pub live partner = @card.design.partner
+pub live suggestions = suggest(@word)
 pub live drawing = Drawing.of(@card)
 
 fn pair(word: Str, partner: Str) -> Design {
@@ -34,6 +39,25 @@ pub fn type_word(text: Str) {
   @typed = text
   new_word = words.parse(text) catch _ { return }
   if new_word == @word { return }
-  best = suggest(new_word)[0].partner
-  @card.design = Design.of(new_word, best) else panic("a suggestion has the word's length")
+  new_partner =
+    @drafts.last_where(draft => draft.word == new_word)?.partner else suggest(new_word)[0].partner
+  _ = take_up(new_word, new_partner)
 }
+
+// Returns false, and changes nothing, if the partner's length isn't the word's.
+pub fn try_partner(new_partner: Word) -> Bool { take_up(copy @word, new_partner) }
+
+fn take_up(new_word: Word, new_partner: Word) -> Bool {
+  fresh = Design.of(new_word, new_partner) else return false
+  set_aside()
+  @card.design = @drafts.last_where(draft => have_same_words(draft, fresh)) else fresh
+  true
+}
+
+fn set_aside() {
+  current = copy @card.design
+  @drafts.retain(draft => not have_same_words(draft, current))
+  @drafts.push(current)
+}
+
+fn have_same_words(a: Design, b: Design) -> Bool { a.word == b.word and a.partner == b.partner }

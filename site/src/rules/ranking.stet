@@ -5,6 +5,15 @@ import ./words { Letter, Word }
 // How hard it is for one shape to pass for both of its letters. At 0 it's a perfect match.
 pub type Strain = Int where 0 <= it <= 100
 
+pub type Grade = natural | easy | strained | tangled
+
+pub table grade(strain: Strain) -> Grade {
+  0..=20  => :natural
+  21..=42 => :easy
+  43..=62 => :strained
+  else    => :tangled
+}
+
 // There's a row for each upright letter, and in it a strain for each turned one.
 pub data StrainTable { rows: [[Strain; 26]; 26] }
 

@@ -1,0 +1,111 @@
+.summary {
+  margin-block: 0.375rem 0.625rem;
+  color: var(--muted-foreground);
+  font-size: 0.8125rem;
+}
+
+.ranking {
+  max-height: max(20rem, 100vh - 27rem);
+  overflow: auto;
+  border: 1px solid var(--border);
+  border-radius: var(--radius);
+  background: var(--card);
+}
+
+ol {
+  margin: 0;
+  padding: 0;
+  list-style: none;
+}
+
+li {
+  margin: 0;
+  border-bottom: 1px solid var(--border);
+}
+
+.choice {
+  --specimen-height: 3.25rem;
+  display: grid;
+  grid-template: "specimen name name" auto "specimen worst bars" auto / minmax(0, 1fr) 5.25rem auto;
+  align-items: center;
+  gap: 0 0.375rem;
+  width: 100%;
+  padding: 0.375rem 0.625rem 0.375rem 0.375rem;
+  border-radius: 0;
+  outline-offset: -2px;
+  text-align: start;
+}
+
+.choice:hover {
+  background: var(--muted);
+}
+
+.choice[aria-pressed="true"] {
+  background: light-dark(#fbe9d7, #3b2a20);
+  box-shadow: inset 3px 0 var(--primary);
+}
+
+.choice :global(.specimen) {
+  grid-area: specimen;
+}
+
+.name {
+  grid-area: name;
+  align-self: end;
+  font: italic 600 1.1rem var(--font-heading);
+}
+
+.worst {
+  grid-area: worst;
+  align-self: start;
+  color: var(--muted-foreground);
+  font-size: 0.75rem;
+  white-space: nowrap;
+}
+
+.worst b {
+  color: var(--grade);
+}
+
+.bars {
+  display: flex;
+  grid-area: bars;
+  align-items: end;
+  align-self: start;
+  gap: 1px;
+  width: 2.25rem;
+  height: 0.9rem;
+}
+
+.bar {
+  flex: 1;
+  min-height: 2px;
+  background: var(--grade);
+}
+
+.more {
+  width: 100%;
+  white-space: nowrap;
+}
+
+form {
+  display: block;
+  margin-top: 0.75rem;
+}
+
+label {
+  font-size: 0.8125rem;
+}
+
+.own {
+  display: grid;
+  grid-template-columns: minmax(0, 1fr) auto auto;
+  gap: 0.375rem;
+  margin-top: 0.25rem;
+}
+
+@media (max-width: 60rem) {
+  .ranking {
+    max-height: 14.5rem;
+  }
+}
