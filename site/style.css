@@ -5,6 +5,7 @@
 :root {
   --font-heading: "Iowan Old Style", "Palatino Linotype", Palatino, Georgia, "Liberation Serif", serif;
   --radius: 0.625rem;
+  --chosen: light-dark(#fbe9d7, #3b2a20);
 }
 
 html,
@@ -57,8 +58,7 @@ main {
 }
 
 h2 {
-  font-size: 1.1rem;
-  font-weight: 600;
+  font: 600 1.1rem var(--font-heading);
 }
 
 .step {

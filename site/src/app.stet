@@ -1,4 +1,5 @@
 // A toy for making ambigrams: lettering that reads as another word when it's turned upside down.
+import ./page/bench { Bench }
 import ./page/partners { Partners }
 import ./page/stage { Stage }
 import ./page/word_field { WordField }
@@ -15,6 +16,7 @@ view Page() {
     </div>
     <div class="workshop">
       <Stage/>
+      <Bench/>
     </div>
   </main>
 }

@@ -11,3 +11,14 @@ pub fn listed_strain(a: u8, b: u8) -> Int {
   line = ways_listing.lines().first_where(line => line.starts_with(start)) else panic("not listed")
   line.cut(',').0.words().list()[4].to_int() else panic("not a number")
 }
+
+// The path data of each stroke inside an element.
+pub fn paths(tab: BrowserTab, inside: Str) -> List<Text> {
+  List.filled_by(tab.count(css("{inside} path")), i => {
+    tab.attribute(css("{inside} path:nth-child({i + 1})"), "d") else ""
+  })
+}
+
+pub fn leans(tab: BrowserTab) -> List<Text> {
+  List.filled_by(tab.count(css(".tile")), i => tab.value("Lean of shape {i + 1}"))
+}

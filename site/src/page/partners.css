@@ -41,7 +41,7 @@ li {
 }
 
 .choice[aria-pressed="true"] {
-  background: light-dark(#fbe9d7, #3b2a20);
+  background: var(--chosen);
   box-shadow: inset 3px 0 var(--primary);
 }
 

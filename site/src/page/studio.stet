@@ -1,7 +1,7 @@
 // The card that's being worked on.
 import ../card/drawing { Card, Drawing }
 import ../card/style { Style }
-import ../rules/design { Design }
+import ../rules/design { Design, Lean, Tuning, WayIndex }
 import ../rules/ranking { Suggestion }
 import ../rules/vocabulary
 import ../rules/words { Word, WordError }
@@ -61,3 +61,13 @@ fn set_aside() {
 }
 
 fn have_same_words(a: Design, b: Design) -> Bool { a.word == b.word and a.partner == b.partner }
+
+pub fn set_lean(position: Size, lean: Lean) {
+  @card.design.tune(position, Tuning { ..@card.design.tunings[position], lean })
+}
+
+pub fn set_way(position: Size, way: WayIndex) {
+  @card.design.tune(position, Tuning { ..@card.design.tunings[position], way })
+}
+
+pub fn reset() { @card.design.reset() }

@@ -9,8 +9,8 @@ pub type Grade = natural | easy | strained | tangled
 
 pub table grade(strain: Strain) -> Grade {
   0..=20  => :natural
-  21..=42 => :easy
-  43..=62 => :strained
+  21..=45 => :easy
+  46..=64 => :strained
   else    => :tangled
 }
 

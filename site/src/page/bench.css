@@ -1,0 +1,144 @@
+header {
+  display: flex;
+  flex-wrap: wrap;
+  align-items: baseline;
+  gap: 0.125rem 0.875rem;
+  margin-bottom: 0.5rem;
+}
+
+header p {
+  color: var(--muted-foreground);
+  font-size: 0.8125rem;
+}
+
+header button {
+  margin-inline-start: auto;
+}
+
+ol {
+  display: grid;
+  grid-template-columns: repeat(auto-fit, minmax(8.75rem, 1fr));
+  gap: 0.5rem;
+  margin: 0;
+  padding: 0;
+  list-style: none;
+}
+
+.tile {
+  max-width: 16rem;
+  margin: 0;
+  padding: 0.375rem 0.5rem 0.5rem;
+  border: 1px solid var(--border);
+  border-top: 3px solid var(--grade);
+  border-radius: var(--radius);
+  background: var(--card);
+}
+
+.heading {
+  display: flex;
+  align-items: baseline;
+  justify-content: space-between;
+}
+
+.letters,
+.slider span {
+  font: italic 600 1.05rem var(--font-heading);
+}
+
+.strain {
+  color: var(--grade);
+  font-size: 0.75rem;
+}
+
+.readings {
+  --specimen-height: 4.5rem;
+  display: grid;
+  grid-template-columns: repeat(2, minmax(0, 1fr));
+  gap: 0.375rem;
+}
+
+.clarity,
+.clarity span {
+  display: block;
+  height: 3px;
+  border-radius: 2px;
+}
+
+.clarity {
+  background: var(--border);
+}
+
+.clarity span {
+  background: var(--grade);
+}
+
+.verdict {
+  display: block;
+  color: var(--grade);
+  font-size: 0.72rem;
+  text-align: center;
+  white-space: nowrap;
+}
+
+.slider {
+  display: flex;
+  align-items: center;
+  gap: 0.375rem;
+}
+
+/* Neither end of the slider is "more", so its track isn't filled. A notch marks the middle. */
+input {
+  flex: 1;
+  min-width: 0;
+  height: 1.875rem;
+  appearance: none;
+  background:
+    linear-gradient(var(--input) 0 0) center / 2px 10px no-repeat,
+    linear-gradient(var(--input) 0 0) center / 100% 2px no-repeat;
+  cursor: pointer;
+}
+
+input::-webkit-slider-runnable-track {
+  background: none;
+}
+
+input::-moz-range-track,
+input::-moz-range-progress {
+  background: none;
+}
+
+input::-webkit-slider-thumb {
+  width: 1.125rem;
+  height: 1.125rem;
+  appearance: none;
+  border-radius: 50%;
+  background: var(--primary);
+}
+
+input::-moz-range-thumb {
+  border: 0;
+  background: var(--primary);
+}
+
+.ways {
+  --specimen-height: 2.125rem;
+  display: grid;
+  grid-template-columns: repeat(3, minmax(0, 1fr));
+  gap: 2px;
+}
+
+.ways button {
+  padding: 0;
+  border-radius: 0.375rem;
+  color: var(--muted-foreground);
+}
+
+.ways button:hover {
+  background: var(--muted);
+}
+
+.ways button[aria-pressed="true"] {
+  color: var(--foreground);
+  background: var(--chosen);
+  box-shadow: inset 0 0 0 1px var(--primary);
+}

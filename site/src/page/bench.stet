@@ -1,0 +1,112 @@
+// The bench has a tile for each shape, which shows both of its readings and lets them be tuned.
+import ../card/style { Pen }
+import ../rules/design { Lean, Pair, Tuning, WayIndex, even_lean, ways_per_pair }
+import ../rules/ranking { grade }
+import ../rules/words { Letter }
+import ../shapes/geometry { Stroke }
+import ../shapes/reader { Reading }
+import ../shapes/ways
+import ./art { Specimen }
+import ./studio
+
+pub view Bench() {
+  live current = studio.card.design
+
+  <section class="bench" aria-labelledby="bench-title">
+    <header>
+      <h2 id="bench-title"><span class="step" aria-hidden="true">"3"</span>"Tune each shape"</h2>
+      <p>"Slide it toward the letter that needs help, or draw it another way."</p>
+      <button class="ghost small" disabled={not @current.is_tuned()} on.click={studio.reset()}>
+        "Reset shapes"
+      </button>
+    </header>
+    <ol>
+      for position, pair in @current.pairs() key position {
+        <Tile
+          number={position + 1}
+          pair={pair}
+          tuning={@current.tunings[position]}
+          pen={studio.card.style.pen}
+          on.lean={studio.set_lean(position, value)}
+          on.way={studio.set_way(position, value)}
+        />
+      }
+    </ol>
+  </section>
+}
+
+view Tile(number: Int, pair: Pair, tuning: Tuning, pen: Pen, on.lean: Lean, on.way: WayIndex) {
+  live shape = ways.shape(pair, tuning)
+  live strain = ways.strain(pair, tuning.way)
+
+  <li class="tile {grade(@strain).name}">
+    <div class="heading">
+      <span class="letters">"{pair.upright.name}/{pair.turned.name}"</span>
+      <span class="strain">"{grade(@strain).name} " <b>"{@strain}"</b></span>
+    </div>
+    <div class="readings">
+      <Side intended={pair.upright} strokes={@shape} pen={pen} is_turned={false}/>
+      <Side intended={pair.turned} strokes={@shape} pen={pen} is_turned={true}/>
+    </div>
+    <div class="slider">
+      <span aria-hidden="true">{pair.upright.name}</span>
+      <input
+        type="range"
+        min="0"
+        max="100"
+        aria-label="Lean of shape {number}"
+        aria-valuetext={describe_lean(pair, tuning.lean)}
+        value={tuning.lean}
+        on.input={on.lean(value)}
+      />
+      <span aria-hidden="true">{pair.turned.name}</span>
+    </div>
+    <WayChoices number={number} pair={pair} chosen={tuning.way} pen={pen} on.pick={on.way(value)}/>
+  </li>
+}
+
+fn describe_lean(pair: Pair, lean: Lean) -> Text {
+  "{100 - lean}% upright {pair.upright.name}, {lean}% turned {pair.turned.name}"
+}
+
+// One reading of a shape, with the toy's opinion of how clear it is.
+view Side(intended: Letter, strokes: [Stroke], pen: Pen, is_turned: Bool) {
+  live reading =
+    reader.read_as(intended, if is_turned { geometry.turn(strokes) } else { strokes.list() })
+  live doubt = @reading.doubt.round().to_int_clamped(0, 100)
+
+  <div class="side {grade(@doubt).name}">
+    <Specimen strokes={strokes} pen={pen} is_turned={is_turned}/>
+    <span class="clarity" aria-hidden="true"><span style.width="{100 - @doubt}%"></span></span>
+    <span class="verdict">
+      if @reading.mistaken_for is some(rival) {
+        "looks like {rival.name}"
+      } else {
+        "{clarity(grade(@doubt))} {intended.name}"
+      }
+    </span>
+  </div>
+}
+
+table clarity(doubt: ranking.Grade) -> Str {
+  :natural  => "clear"
+  :easy     => "fair"
+  :strained => "weak"
+  :tangled  => "barely"
+}
+
+view WayChoices(number: Int, pair: Pair, chosen: WayIndex, pen: Pen, on.pick: WayIndex) {
+  <div class="ways" role="group" aria-label="Ways to draw shape {number}">
+    for way in 0..ways_per_pair {
+      <button
+        class="plain"
+        aria-label="Draw shape {number} in way {way + 1}"
+        title="Way {way + 1}, with a strain of {ways.strain(pair, way)}"
+        aria-pressed={way == chosen}
+        on.click={on.pick(way)}
+      >
+        <Specimen strokes={ways.shape(pair, Tuning { way })} pen={pen}/>
+      </button>
+    }
+  </div>
+}

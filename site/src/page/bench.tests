@@ -1,0 +1,77 @@
+import test_tabs { css, open_tab }
+import ../card/drawing { Card, Drawing }
+import ../card/style { Style }
+import ../rules/design { Design }
+import ./helpers { leans, listed_strain, paths }
+
+with test_tabs
+
+test "each tile pairs a letter with the one opposite it, and gives their strain" {
+  tab = open_tab("/")
+  tab.type(css("#own-partner"), "kiwi")
+  tab.click("Try it")
+  expect tab.texts(css(".letters")) == ["h/i", "o/w", "m/i", "e/k"]
+  expected = [
+    listed_strain('h', 'i'), listed_strain('o', 'w'), listed_strain('m', 'i'),
+    listed_strain('e', 'k'),
+  ]
+  expect tab.texts(css(".strain b")) == expected.map(strain => "{strain}")
+  expect tab.has_text(css(".tile:nth-child(3) .strain"), "tangled")
+  tab.click("away")
+  expect tab.texts(css(".tile:nth-child(1) .strain")) == ["natural 0"]
+}
+
+test "sliding toward a letter makes it clear, at the other's expense" {
+  tab = open_tab("/")
+  tab.type("Type a word", "hi")
+  tab.type(css("#own-partner"), "in")
+  tab.click("Try it")
+  tab.type("Lean of shape 1", "0")
+  expect tab.texts(css(".tile:nth-child(1) .verdict"))[0] == "clear h"
+  expect tab.texts(css(".tile:nth-child(1) .verdict"))[1].starts_with("looks like")
+  tab.type("Lean of shape 1", "100")
+  expect tab.texts(css(".tile:nth-child(1) .verdict")) == ["looks like u", "clear n"]
+  expect tab.attribute("Lean of shape 1", "aria-valuetext") == "0% upright h, 100% turned n"
+}
+
+test "the card is drawn with the tuning that the tiles show" {
+  tab = open_tab("/")
+  tab.type("Lean of shape 2", "15")
+  tab.click("Draw shape 2 in way 3")
+  tab.click("Draw shape 4 in way 2")
+  tab.type("Lean of shape 4", "80")
+  expect leans(tab) == ["50", "15", "50", "80"]
+  expect tab.attribute("Draw shape 4 in way 2", "aria-pressed") == "true"
+  expect tab.texts(css(".strain b"))[3] == "{ways.strain(Pair { upright: :e, turned: :a }, 1)}"
+
+  var expected = Design.of(words.known("home"), words.known("away")) else panic("same length")
+  expected.tune(1, Tuning { way: 2, lean: 15 })
+  expected.tune(3, Tuning { way: 1, lean: 80 })
+  marks = Drawing.of(Card { design: expected, style: Style {} }).lettering
+  expect paths(tab, "#card .lettering") == marks.map(mark => mark.path)
+}
+
+test "a tile's second view is its first, rotated" {
+  tab = open_tab("/")
+  (first, second) = (".tile:nth-child(2) .side:first-child", ".tile:nth-child(2) .side:last-child")
+  expect paths(tab, first).size >= 2 and paths(tab, first) == paths(tab, second)
+  expect tab.attribute(css("{first} svg > g"), "transform") == "rotate(0)"
+  expect tab.attribute(css("{second} svg > g"), "transform") == "rotate(180)"
+}
+
+test "tuning survives a look at another partner or word, until it's reset" {
+  tab = open_tab("/")
+  untuned = paths(tab, "#card .lettering")
+  expect tab.is_disabled("Reset shapes")
+  tab.type("Lean of shape 2", "15")
+  tab.click("away")
+  expect leans(tab) == ["50", "15", "50", "50"]
+  tab.click("Itself")
+  expect leans(tab) == ["50", "50", "50", "50"]
+  tab.click("away")
+  tab.type("Type a word", "birthday")
+  tab.type("Type a word", "home")
+  expect leans(tab) == ["50", "15", "50", "50"]
+  tab.click("Reset shapes")
+  expect leans(tab) == ["50", "50", "50", "50"] and paths(tab, "#card .lettering") == untuned
+}
