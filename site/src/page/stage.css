@@ -1,6 +1,6 @@
 .stage {
   display: grid;
-  grid-template-columns: minmax(0, 2.1fr) minmax(0, 1fr);
+  grid-template: "near far" 1fr "near controls" auto / minmax(0, 2.1fr) minmax(0, 1fr);
   align-items: center;
   gap: 0 1.5rem;
   padding: 0.75rem 1.5rem 1rem;
@@ -13,11 +13,51 @@ figure {
   margin: 0;
 }
 
-svg {
+figure svg {
   display: block;
   width: 100%;
   overflow: visible;
   filter: drop-shadow(0 8px 12px rgb(0 0 0 / 0.4));
+}
+
+.near {
+  grid-area: near;
+}
+
+/* A finger can still scroll the page from the card, and turns it by starting sideways. */
+.near svg {
+  cursor: grab;
+  touch-action: pan-y pinch-zoom;
+  user-select: none;
+}
+
+.near svg:active {
+  cursor: grabbing;
+}
+
+.far {
+  grid-area: far;
+}
+
+.controls {
+  display: flex;
+  grid-area: controls;
+  flex-wrap: wrap;
+  justify-content: center;
+  gap: 0.5rem;
+  padding-block: 0.5rem;
+}
+
+.controls button {
+  min-width: 5.5rem;
+  border: 1px solid rgb(255 255 255 / 0.3);
+  color: #fff;
+  background: rgb(255 255 255 / 0.1);
+  outline-color: #fff;
+}
+
+.controls button:hover {
+  background: rgb(255 255 255 / 0.22);
 }
 
 figcaption {
@@ -33,16 +73,13 @@ figcaption b {
 
 @media (max-width: 40rem) {
   .stage {
-    grid-template-columns: minmax(0, 1fr);
+    grid-template: "near near" "far controls" / minmax(0, 1fr) minmax(0, 1fr);
+    gap: 0.5rem 0.75rem;
     padding: 0.5rem 0.75rem 0.75rem;
   }
 
-  .far {
-    display: grid;
-    grid-template-columns: 1fr 1fr;
-    align-items: center;
-    gap: 0.75rem;
-    margin-top: 0.5rem;
+  .controls {
+    flex-direction: column;
   }
 
   .far b {

@@ -6,6 +6,7 @@ import ../rules/ranking { Suggestion }
 import ../rules/vocabulary
 import ../rules/words { Word, WordError }
 import ../shapes/ways
+import ./turntable
 
 pub var card = Card { design: pair("home", "away"), style: Style {} }
 
@@ -51,6 +52,7 @@ fn take_up(new_word: Word, new_partner: Word) -> Bool {
   fresh = Design.of(new_word, new_partner) else return false
   set_aside()
   @card.design = @drafts.last_where(draft => have_same_words(draft, fresh)) else fresh
+  turntable.set_upright()
   true
 }
 
@@ -64,10 +66,12 @@ fn have_same_words(a: Design, b: Design) -> Bool { a.word == b.word and a.partne
 
 pub fn set_lean(position: Size, lean: Lean) {
   @card.design.tune(position, Tuning { ..@card.design.tunings[position], lean })
+  turntable.stop_spinning()
 }
 
 pub fn set_way(position: Size, way: WayIndex) {
   @card.design.tune(position, Tuning { ..@card.design.tunings[position], way })
+  turntable.stop_spinning()
 }
 
 pub fn reset() { @card.design.reset() }
