@@ -1,5 +1,7 @@
 // A toy for making ambigrams: lettering that reads as another word when it's turned upside down.
+import widgets/toasts
 import ./page/bench { Bench }
+import ./page/finish { Finish }
 import ./page/partners { Partners }
 import ./page/stage { Stage }
 import ./page/word_field { WordField }
@@ -17,6 +19,8 @@ view Page() {
     <div class="workshop">
       <Stage/>
       <Bench/>
+      <Finish/>
     </div>
+    <toasts.ToastList/>
   </main>
 }

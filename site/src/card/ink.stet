@@ -5,7 +5,7 @@
 import ../shapes/geometry { Point, Stroke }
 import ./style { Pen, nib_angle }
 
-pub data Mark { path: Text, width: Text }
+pub data Mark { path: Text, width: F64 }
 
 // The transform of the group that a pen's marks are drawn in.
 pub fn nib_transform(pen: Pen) -> Text { "rotate({nib_angle}) scale(1 {pen.flatness})" }
@@ -22,7 +22,7 @@ pub fn marks(strokes: [Stroke], pen: Pen, scale: F64 = 1.0, at: Point = origin) 
 
   placed.map(stroke => Mark {
     path: smooth_path(stroke.points),
-    width: (pen.width * stroke.weight * scale).to_fixed(2),
+    width: (pen.width * stroke.weight * scale).round_to(3),
   })
 }
 

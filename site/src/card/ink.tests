@@ -7,7 +7,7 @@ test "the nib's transform puts a mark back where its stroke was" {
   // The quill slants this point to (112, -100). Then it's doubled, and moved to (229, -193).
   stroke = Stroke { points: List.filled(3, Point { x: 100, y: -100 }), weight: 0.5 }
   mark = marks([stroke], :quill, scale: 2.0, at: Point { x: 5, y: 7 })[0]
-  expect mark.width == "22.00"
+  expect mark.width == 22.0
   expect nib_transform(:quill) == "rotate(-35) scale(1 0.34)"
 
   // Squeezed by 0.34 and rotated by -35°, (298.3, -78.7) is (229, -193).

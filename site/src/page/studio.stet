@@ -75,3 +75,5 @@ pub fn set_way(position: Size, way: WayIndex) {
 }
 
 pub fn reset() { @card.design.reset() }
+
+pub fn set_style(chosen: Style) { @card.style = chosen }

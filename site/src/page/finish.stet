@@ -1,0 +1,63 @@
+// The choice of pen and paper, and the buttons that save the card.
+import icons { Icon }
+import ../card/style { Paper, Pen, Style }
+import ./downloads
+import ./studio
+
+pub view Finish() {
+  <section class="finish" aria-labelledby="finish-title">
+    <h2 id="finish-title"><span class="step" aria-hidden="true">"4"</span>"Finish and save"</h2>
+    <div class="panel">
+      // On a phone, the card itself has been scrolled out of sight by now.
+      <svg class="preview" viewBox="-370 -250 740 500" aria-hidden="true"><use href="#card"/></svg>
+      <Materials chosen={studio.card.style}/>
+      <div class="actions">
+        <button class="primary" on.click={downloads.save_png(studio.card)}>
+          <Icon name={icons.download}/>
+          "Save PNG"
+        </button>
+        <button on.click={downloads.save_svg(studio.card)}>"Save SVG"</button>
+        <button on.click={downloads.save_spinning_svg(studio.card)}>"Save spinning SVG"</button>
+      </div>
+    </div>
+  </section>
+}
+
+view Materials(chosen: Style) {
+  <div class="materials">
+    <div class="segmented" role="group" aria-label="Pen">
+      for pen in Pen.all {
+        <button
+          aria-pressed={pen == chosen.pen}
+          on.click={studio.set_style(Style { ..chosen, pen })}
+        >
+          {pen.label}
+        </button>
+      }
+    </div>
+    <div class="papers" role="group" aria-label="Paper">
+      for paper in Paper.all {
+        <button
+          class="plain swatch"
+          aria-label="{paper.label} paper"
+          title={paper.label}
+          aria-pressed={paper == chosen.paper}
+          style.background-color={paper.color}
+          style.color={paper.ink}
+          on.click={studio.set_style(Style { ..chosen, paper })}
+        >
+          <span aria-hidden="true">"a"</span>
+        </button>
+      }
+    </div>
+    <label>
+      <input
+        type="checkbox"
+        role="switch"
+        checked={chosen.has_hints}
+        on.change={studio.set_style(Style { ..chosen, has_hints: checked })}
+      />
+      "Words in the corners"
+    </label>
+  </div>
+}

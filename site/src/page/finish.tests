@@ -1,0 +1,65 @@
+import test_tabs { BrowserTab, becomes_true, css, open_tab, wait }
+import ./helpers { paths }
+
+with test_tabs
+
+// The value of each attribute that has this name, in order.
+fn attributes(svg: Str, name: Str) -> List<Text> {
+  svg.split_text(" {name}=\"").list()[1..].map(rest => rest.cut('"').0)
+}
+
+fn card_paths(tab: BrowserTab) -> List<Text> {
+  paths(tab, "#card .hints") + paths(tab, "#card .lettering")
+}
+
+test "the pen, the paper and the corners can be changed" {
+  tab = open_tab("/")
+  expect paths(tab, "#card .hints").size > 8
+  tab.click("Marker")
+  tab.click("Midnight paper")
+  tab.click("Words in the corners")
+  expect tab.attribute(css("#card .lettering > g"), "transform") == "rotate(-35) scale(1 1)"
+  expect tab.attribute(css("#card .paper"), "fill") == "#171c3a"
+  expect tab.attribute(css("#card .lettering"), "stroke") == "#f4d68a"
+  expect paths(tab, "#card .hints").is_empty()
+}
+
+test "the SVG has the strokes and colors that are on the page, and is upright" {
+  tab = open_tab("/")
+  tab.type("Lean of shape 2", "20")
+  tab.click("Brush")
+  tab.click("Rose paper")
+  tab.click("Turn it over")
+  wait(2s)
+  tab.click("Save SVG")
+  file = tab.downloads()[0]
+  expect file.name == "home-away.svg"
+  expect attributes(file.text(), "d") == card_paths(tab)
+  expect attributes(file.text(), "fill")[0] == "#fbdcd9"
+  expect attributes(file.text(), "stroke") == ["#b04a62", "#b04a62", "#8c1638"]
+  expect attributes(file.text(), "transform") == List.filled(2, "rotate(-35) scale(1 0.6)")
+  expect attributes(file.text(), "stroke-width").last()
+    == tab.attribute(css("#card .lettering path:last-child"), "stroke-width")
+}
+
+test "the spinning SVG rotates one drawing" {
+  tab = open_tab("/")
+  tab.click("Save spinning SVG")
+  file = tab.downloads()[0]
+  expect file.name == "home-away-spinning.svg"
+  expect attributes(file.text(), "d") == card_paths(tab)
+  expect attributes(file.text(), "class") == ["spinning"]
+  expect file.text().contains("50%, 80% \{ transform: rotate(180deg) }")
+}
+
+test "the PNG is a picture of the card" {
+  tab = open_tab("/")
+  tab.type("Type a word", "ii")
+  tab.click("Itself")
+  tab.click("Marker")
+  tab.click("Save PNG")
+  expect becomes_true(10s, () => tab.downloads().size == 1)
+  file = tab.downloads()[0]
+  expect file.name == "ii-ii.png"
+  expect file.body.be32(16) == 2100 and file.body.be32(20) == 1260
+}
