@@ -2,6 +2,7 @@
 import icons { Icon }
 import ../card/style { Paper, Pen, Style }
 import ./downloads
+import ./link
 import ./studio
 
 pub view Finish() {
@@ -18,6 +19,7 @@ pub view Finish() {
         </button>
         <button on.click={downloads.save_svg(studio.card)}>"Save SVG"</button>
         <button on.click={downloads.save_spinning_svg(studio.card)}>"Save spinning SVG"</button>
+        <button on.click={link.copy_link()}><Icon name={icons.link}/>"Copy link"</button>
       </div>
     </div>
   </section>

@@ -1,4 +1,6 @@
 // The card that's being worked on.
+import router
+import ../card/code
 import ../card/drawing { Card, Drawing }
 import ../card/style { Style }
 import ../rules/design { Design, Lean, Tuning, WayIndex }
@@ -8,7 +10,7 @@ import ../rules/words { Word, WordError }
 import ../shapes/ways
 import ./turntable
 
-pub var card = Card { design: pair("home", "away"), style: Style {} }
+pub var card = linked_card() else Card { design: pair("home", "away"), style: Style {} }
 
 // What's in the word's field. While that isn't a word, the card keeps the last one that was.
 pub var typed = words.spell(@card.design.word)
@@ -22,6 +24,8 @@ pub live word = @card.design.word
 pub live partner = @card.design.partner
 pub live suggestions = suggest(@word)
 pub live drawing = Drawing.of(@card)
+
+fn linked_card() -> Card? { code.read(try router.query("card")) }
 
 fn pair(word: Str, partner: Str) -> Design {
   Design.of(words.known(word), words.known(partner)) else panic("the words have the same length")

@@ -1,0 +1,33 @@
+import ../rules/words { Word }
+
+test "a code spells out its card" {
+  card = read("no-on-brush-moss-bare-0.50-2.35") else panic("the code is valid")
+  expect spell(card.design.word) == "no" and spell(card.design.partner) == "on"
+  expect card.design.tunings == [Tuning { way: 0, lean: 50 }, Tuning { way: 2, lean: 35 }]
+  expect card.style == Style { pen: :brush, paper: :moss, has_hints: false }
+}
+
+test "any card reads back from its code" (word: Word, tunings: List<Tuning>, chosen: Style) {
+  var made = Design.of(word, word.reversed()) else panic("same letters")
+  for position in 0..min(word.size, tunings.size) { made.tune(position, tunings[position]) }
+  card = Card { design: made, style: chosen }
+  expect read(write(card)) == card
+}
+
+test "a damaged code is refused" {
+  for text in [
+    "",
+    "no-on",
+    "no-one-quill-cream-hints-0.50-0.50",
+    "n0-on-quill-cream-hints-0.50-0.50",
+    "no-on-crayon-cream-hints-0.50-0.50",
+    "no-on-quill-cream-maybe-0.50-0.50",
+    "no-on-quill-cream-hints-0.50",
+    "no-on-quill-cream-hints-0.50-0.50-0.50",
+    "no-on-quill-cream-hints-0.50-3.50",
+    "no-on-quill-cream-hints-0.50-0.101",
+    "no-on-quill-cream-hints-0.50-0.",
+  ] {
+    expect read(text) is none
+  }
+}
