@@ -3,12 +3,13 @@ import widgets/toasts
 import ./page/bench { Bench }
 import ./page/finish { Finish }
 import ./page/partners { Partners }
+import ./page/shelf { Shelf }
 import ./page/stage { Stage }
 import ./page/word_field { WordField }
 
 view Page() {
   <main>
-    <header class="masthead">
+    <header id="masthead" class="masthead">
       <h1>"Words That Turn " <span>"Over"</span></h1>
       <p>"Find the word that yours becomes upside down, and letter a card that says both."</p>
     </header>
@@ -20,6 +21,7 @@ view Page() {
       <Stage/>
       <Bench/>
       <Finish/>
+      <Shelf/>
     </div>
     <toasts.ToastList/>
   </main>

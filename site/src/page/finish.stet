@@ -3,6 +3,7 @@ import icons { Icon }
 import ../card/style { Paper, Pen, Style }
 import ./downloads
 import ./link
+import ./shelf { KeepButton }
 import ./studio
 
 pub view Finish() {
@@ -20,6 +21,7 @@ pub view Finish() {
         <button on.click={downloads.save_svg(studio.card)}>"Save SVG"</button>
         <button on.click={downloads.save_spinning_svg(studio.card)}>"Save spinning SVG"</button>
         <button on.click={link.copy_link()}><Icon name={icons.link}/>"Copy link"</button>
+        <KeepButton/>
       </div>
     </div>
   </section>

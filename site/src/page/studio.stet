@@ -60,6 +60,13 @@ fn take_up(new_word: Word, new_partner: Word) -> Bool {
   true
 }
 
+pub fn open(other: Card) {
+  set_aside()
+  @card = other
+  @typed = words.spell(other.design.word)
+  turntable.set_upright()
+}
+
 fn set_aside() {
   current = copy @card.design
   @drafts.retain(draft => not have_same_words(draft, current))

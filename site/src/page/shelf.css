@@ -1,0 +1,53 @@
+.shelf {
+  outline: none;
+}
+
+p {
+  margin-top: 0.375rem;
+  font-size: 0.875rem;
+}
+
+ul {
+  display: grid;
+  grid-template-columns: repeat(auto-fill, minmax(10rem, 1fr));
+  gap: 0.75rem 1rem;
+  margin: 0.625rem 0 0;
+  padding: 0;
+  list-style: none;
+}
+
+li {
+  display: grid;
+  grid-template-columns: minmax(0, 1fr) auto;
+  align-content: start;
+  align-items: center;
+  gap: 0.125rem;
+  margin: 0;
+}
+
+.picture {
+  grid-column: 1 / -1;
+  padding: 0;
+}
+
+.picture svg {
+  display: block;
+  width: 100%;
+  height: auto;
+  filter: drop-shadow(0 1px 2px rgb(0 0 0 / 0.35));
+}
+
+@media (hover: hover) and (prefers-reduced-motion: no-preference) {
+  .picture svg {
+    transition: rotate 0.7s;
+    pointer-events: none;
+  }
+
+  .picture:hover svg {
+    rotate: 180deg;
+  }
+}
+
+.name {
+  font: italic 0.95rem var(--font-heading);
+}

@@ -1,0 +1,84 @@
+// The cards that someone has kept in this browser.
+import icons { Icon }
+import json { Json }
+import storage
+import widgets/toasts
+import ../card/code
+import ../card/drawing { Card, Drawing }
+import ../rules/words { spell }
+import ./art { CardArt }
+import ./studio
+
+// The cards' codes, with the newest first.
+data Kept { codes: List<Text> = [] }
+Kept is Json
+
+live kept = storage.slot("shelf", Kept {}, shows_notice: false)
+live has_this_card = not @kept.has_failed and @kept.value.codes.has(code.write(studio.card))
+
+fn put(card_code: Text, position: Size) {
+  @kept.change(it => {
+    // Another tab may have kept the same card, or shortened the list, in the meantime.
+    if not it.codes.has(card_code) { it.codes.insert(min(position, it.codes.size), card_code) }
+  })
+}
+
+action remove(card_code: Text, name: Text) {
+  overlap if running
+
+  position = @kept.value.codes.find(card_code) else return
+  @kept.change(it => it.codes.retain(other => other != card_code))
+  if await toasts.show_with_button("Removed {name}.", "Undo") { put(card_code, position) }
+}
+
+pub view KeepButton() {
+  <button aria-disabled={@has_this_card} on.click={put(code.write(studio.card), 0)}>
+    if @has_this_card {
+      <Icon name={icons.check}/>
+      "On your shelf"
+    } else {
+      <Icon name={icons.bookmark}/>
+      "Keep on shelf"
+    }
+  </button>
+}
+
+pub view Shelf() {
+  <section class="shelf" aria-labelledby="shelf-title" tabindex="-1">
+    <h2 id="shelf-title">"Your shelf"</h2>
+    if @kept.has_failed {
+      <p class="problem" role="alert">
+        "This browser couldn't store the shelf. Save a file instead."
+      </p>
+    }
+    if @kept.value.codes.is_empty() {
+      <p class="muted">"Cards that you keep will wait for you here, in this browser."</p>
+    }
+    <ul>
+      for card_code in @kept.value.codes {
+        card = code.read(card_code) else continue
+        name = "{spell(card.design.word)} / {spell(card.design.partner)}"
+        <KeptCard card={card} name={name} on.remove={remove(card_code, name)}/>
+      }
+    </ul>
+  </section>
+}
+
+view KeptCard(card: Card, name: Str, on.remove) {
+  fn open() {
+    studio.open(card)
+    Window.scroll_into_view("masthead")
+  }
+
+  <li>
+    <button class="plain picture" aria-label="Open {name}" on.click={open()}>
+      <svg viewBox="-350 -210 700 420" aria-hidden="true">
+        <CardArt drawing={Drawing.of(card)}/>
+      </svg>
+    </button>
+    <span class="name">{name}</span>
+    <button class="ghost icon small" aria-label="Remove {name}" on.click={on.remove()}>
+      <Icon name={icons.x}/>
+    </button>
+  </li>
+}

@@ -1,0 +1,74 @@
+import test_tabs { BrowserTab, css, open_tab, wait }
+import ./helpers { leans, paths, readings }
+
+with test_tabs
+
+fn names(tab: BrowserTab) -> List<Text> { tab.texts(css(".shelf .name")) }
+
+fn keep(tab: BrowserTab, word: Str) {
+  tab.type("Type a word", word)
+  tab.click("Keep on shelf")
+}
+
+test "a kept card is there on a later visit, just as it was" {
+  tab = open_tab("/")
+  expect tab.has_text(css(".shelf"), "will wait for you here")
+  tab.type("Lean of shape 2", "10")
+  tab.click("Rose paper")
+  tab.click("Keep on shelf")
+  lettering = paths(tab, "#card .lettering")
+  expect paths(tab, ".shelf .lettering") == lettering
+
+  later = open_tab("/")
+  later.type("Type a word", "hello there")
+  later.click("Open home / away")
+  expect later.value("Type a word") == "home" and readings(later) == ["home", "away"]
+  expect leans(later) == ["50", "10", "50", "50"] and paths(later, "#card .lettering") == lettering
+  expect later.attribute(css("#card .paper"), "fill") == "#fbdcd9"
+}
+
+test "a card is kept once, but a retuned one is another card" {
+  tab = open_tab("/")
+  tab.double_click("Keep on shelf")
+  expect names(tab) == ["home / away"] and tab.is_visible("On your shelf")
+  tab.type("Lean of shape 2", "10")
+  tab.click("Keep on shelf")
+  expect names(tab) == ["home / away", "home / away"]
+}
+
+test "a removed card can be put back in its place" {
+  tab = open_tab("/")
+  for word in ["home", "sumo", "noon"] { keep(tab, word) }
+  tab.click("Remove sumo / owns")
+  expect names(tab) == ["noon / noon", "home / away"]
+  tab.click("Undo")
+  expect names(tab) == ["noon / noon", "sumo / owns", "home / away"]
+}
+
+test "two tabs share the shelf, and neither loses the other's cards" {
+  (first, second) = (open_tab("/"), open_tab("/"))
+  keep(first, "sumo")
+  keep(second, "noon")
+  first.click("Remove sumo / owns")
+  keep(second, "sumo")
+  first.click("Undo")
+  wait(1s)
+  expect names(first) == ["sumo / owns", "noon / noon"] and names(second) == names(first)
+}
+
+test "a card that couldn't be stored isn't called kept" {
+  tab = open_tab("/")
+  tab.set_storage_full(true)
+  tab.click("Keep on shelf")
+  expect not tab.is_visible("On your shelf")
+  expect tab.is_visible("This browser couldn't store the shelf. Save a file instead.")
+  tab.set_storage_full(false)
+  tab.click("Keep on shelf")
+  expect tab.is_visible("On your shelf") and names(open_tab("/")) == ["home / away"]
+}
+
+test "a damaged card on the shelf doesn't hide the others" {
+  tab = open_tab("/")
+  tab.store(:local, "shelf", `{"codes":["nonsense","no-on-quill-cream-hints-0.50-0.50"]}`)
+  expect names(tab) == ["no / on"]
+}
