@@ -91,12 +91,6 @@ fn choose_joins(joins: [Join]) -> List<Join> {
   [joins.max_by(join => join.saving) else panic("every form has a stroke")]
 }
 
-fn ink(strokes: [Stroke]) -> F64 {
-  var length = 0.0
-  for stroke in strokes { length += stroke.length() }
-  length
-}
-
 fn fit_in_place(upright: [Stroke], turned: [Stroke]) -> Fit {
   joins = choose_joins(possible_joins(upright, turned))
   var fit = Fit { shared: [], upright_only: [], turned_only: [], mismatch: 0.0 }
@@ -119,17 +113,19 @@ fn fit_in_place(upright: [Stroke], turned: [Stroke]) -> Fit {
     if not joins.any(join => join.turned == i) { fit.turned_only.push(stroke) }
   }
 
+  length = min(geometry.total_length(upright), geometry.total_length(turned))
+
   // Rounding can leave the cost of a perfect fit just below zero.
-  fit.mismatch = 100.0 * (max(cost, 0.0) / (min(ink(upright), ink(turned)) + 150.0)).sqrt()
+  fit.mismatch = 100.0 * (max(cost, 0.0) / (length + 150.0)).sqrt()
   fit
 }
 
-// Takes both forms the right way up, and turns the second. If one is narrower, it's tried in the
-// middle of the other and against each side.
+// Takes both forms the right way up, and turns the second. It's tried in the middle of the first
+// and against each side, and also back to back, which is how two r's can share a stem.
 pub fn Fit.of(upright: [Stroke], other: [Stroke]) -> Fit {
   turned = geometry.turn(other)
-  slack = (Span.of(upright).width() - Span.of(other).width()).abs() / 2.0
-  offsets: List<F64> = if slack > 4.0 { [0.0, -slack, slack] } else { [0.0] }
+  (a, b) = (Span.of(upright).right, Span.of(other).right)
+  offsets = [0.0, a - b, b - a, a + b, -a - b]
   fits = offsets.map(offset => fit_in_place(upright, geometry.shift(turned, offset)))
-  fits.min_by(fit => fit.mismatch) else panic("there's always one offset")
+  fits.min_by(fit => fit.mismatch) else panic("there are five offsets")
 }

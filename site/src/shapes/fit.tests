@@ -43,3 +43,9 @@ test "every stroke of both forms is used once" (first: u8, second: u8) {
   expect fit.shared.size + fit.turned_only.size == b.size
   expect fit.mismatch.is_near(Fit.of(b, a).mismatch, 0.01)
 }
+
+test "two r's share a stem, back to back" {
+  fit = Fit.of(form("r", "small"), form("r", "small"))
+  expect fit.shared.size == 1 and fit.upright_only.size == 1 and fit.turned_only.size == 1
+  expect fit.shared[0].upright.points[0].distance(fit.shared[0].turned.points[0]) < 0.001
+}

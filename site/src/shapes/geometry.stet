@@ -54,6 +54,12 @@ fn length_of(line: [Point]) -> F64 {
 
 pub fn Stroke.length(self) -> F64 { length_of(@points) }
 
+pub fn total_length(strokes: [Stroke]) -> F64 {
+  var length = 0.0
+  for stroke in strokes { length += stroke.length() }
+  length
+}
+
 // The dot of an i or a j is a very short stroke.
 pub fn Stroke.is_dot(self) -> Bool { @length() < 5.0 }
 

@@ -104,7 +104,7 @@ pub fn read_as(intended: Letter, strokes: [Stroke]) -> Reading {
 
   distraction = (own + safe_lead - rival_difference).clamp(0.0, own)
   Reading {
-    doubt: min(1.2 * own + 1.3 * distraction, 100.0),
+    doubt: min(1.2 * own + 2.0 * distraction, 100.0),
     mistaken_for: if rival_difference < own { rival } else { none },
   }
 }

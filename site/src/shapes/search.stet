@@ -17,6 +17,9 @@ const fits_worth_reading = 12
 // Shapes that differ by less than this would look like the same choice offered twice.
 const visible_difference = 22.0
 
+// About this much line goes into a shape of average complexity.
+const typical_length = 380.0
+
 // The more doubtful reading counts for most. The mismatch counts too, since the reader forgives a
 // tangle in which both letters are present.
 fn assess(upright: Form, turned: Form) -> Candidate {
@@ -24,7 +27,10 @@ fn assess(upright: Form, turned: Form) -> Candidate {
   shape = blend(fit, even_lean)
   a = reader.read_as(upright.letter, shape).doubt
   b = reader.read_as(turned.letter, geometry.turn(shape)).doubt
-  strain = 0.4 * max(a, b) + 0.15 * min(a, b) + 0.45 * fit.mismatch
+  flaws = 0.4 * max(a, b) + 0.15 * min(a, b) + 0.45 * fit.mismatch
+
+  // The same flaws are harder to see past in a busy shape than in a simple one.
+  strain = flaws * (geometry.total_length(shape) / typical_length).pow(0.2)
   Candidate {
     forms: "{upright.name} {turned.name}",
     strain: strain.round().to_int_clamped(0, 100),

@@ -1,351 +1,351 @@
-a a: arched leaning 69, leaning arched 69, leaning leaning 69
-a b: round small 48, round capital 58, two-storey capital 63
-b b: script capital 100, capital script 100, capital capital 100
-a c: two-storey broken 60, curled broken 61, curled small 68
-b c: script broken 68, script small 81, small broken 82
-c c: broken capped 85, capped broken 85, broken broken 92
-a d: round capital 42, italic capital 53, leaning capital 56
-b d: small small 58, capital small 73, script uncial 74
-c d: small capital 53, broken uncial 70, broken capital 72
-d d: uncial uncial 57, small capital 66, capital small 66
-a e: two-storey italic 19, curled small 29, curled uncial 55
-b e: capital script 49, script barred 68, script italic 77
-c e: broken italic 71, small small 81, broken capital 82
-d e: capital uncial 54, uncial small 68, capital small 70
-e e: barred barred 49, capital capital 57, script italic 62
-a f: leaning capital 59, arched capital 66, capital capital 69
-b f: capital small 99, capital hooked 100, script long 100
-c f: capped capital 91, capped small 96, broken capital 100
-d f: capital hooked 89, small capital 91, uncial capital 93
-e f: capital capital 76, barred hooked 76, capital small 78
-f f: long long 30, small long 80, long small 80
-a g: curled capital 67, arched capital 70, arched short 71
-b g: small spurred 39, small small 59, capital capital 67
-c g: capped short 77, capped curled 79, small curled 82
-d g: capital capital 44, capital curled 68, uncial curled 71
-e g: script curled 63, uncial capital 64, capital capital 71
-f g: hooked short 60, small small 74, hooked small 74
-g g: curled short 54, short curled 54, curled curled 66
-a h: arched capital 43, leaning capital 56, italic small 57
-b h: capital capital 68, script capital 91, small capital 93
-c h: broken tailed 83, broken small 84, small tailed 89
-d h: capital capital 69, open small 72, small tailed 81
-e h: capital capital 57, italic small 78, barred capital 79
-f h: capital capital 57, hooked capital 83, long capital 98
-g h: spurred tailed 68, spurred small 73, small tailed 80
-h h: capital capital 0, small capital 86, capital small 86
-a i: leaning capital 78, round capital 81, arched capital 84
-b i: capital capital 81, capital serifed 91, script capital 91
-c i: capped serifed 78, capped capital 80, small script 86
-d i: capital capital 77, capital serifed 89, uncial serifed 92
-e i: capital serifed 70, capital capital 72, uncial script 90
-f i: capital capital 66, capital serifed 73, small serifed 75
-g i: curled serifed 91, curled capital 91, curled script 93
-h i: capital capital 77, small capital 89, capital serifed 91
-i i: capital capital 0, serifed serifed 0, small capital 22
-a j: leaning barred 69, arched capital 75, leaning capital 78
-b j: small small 88, script small 89, capital capital 92
-c j: small capital 64, capped capital 69, small barred 70
-d j: uncial capital 81, uncial barred 82, uncial small 94
-e j: uncial capital 73, uncial barred 82, capital capital 82
-f j: small small 52, hooked capital 56, hooked barred 64
-g j: curled capital 68, curled barred 73, capital capital 88
-h j: small small 86, tailed small 89, capital capital 93
-i j: serifed barred 61, script barred 78, capital barred 80
-j j: barred barred 100, capital barred 100, barred capital 100
-a k: round capital 70, leaning capital 72, two-storey looped 76
-b k: capital looped 84, script capital 99, capital small 100
-c k: capped capital 95, broken looped 100, capped small 100
-d k: open looped 85, uncial capital 93, small looped 93
-e k: script looped 85, italic looped 93, barred small 93
-f k: hooked capital 91, long looped 91, long small 93
-g k: short small 78, spurred small 79, short looped 79
-h k: capital capital 79, capital small 86, capital looped 87
-i k: capital capital 78, capital small 89, capital looped 91
-j k: small small 75, small looped 81, capital capital 85
-k k: capital capital 97, small small 97, small capital 98
-a l: italic capital 70, leaning capital 72, leaning tall 74
-b l: capital long 91, script long 97, small long 100
-c l: capped long 90, broken capital 93, broken long 95
-d l: open capital 85, capital long 87, small capital 93
-e l: capital long 84, capital tall 85, capital capital 90
-f l: long long 70, capital tall 73, capital long 76
-g l: short tall 76, spurred small 87, capital tall 90
-h l: capital tall 76, capital capital 78, tailed script 82
-i l: capital long 45, capital capital 59, small capital 64
-j l: small tall 60, capital capital 71, capital tall 76
-k l: capital long 84, capital script 94, small long 95
-l l: long long 35, capital long 75, long capital 75
-a m: capital capital 62, arched narrow 67, leaning capital 70
-b m: capital narrow 71, small narrow 84, script narrow 84
-c m: broken uncial 85, broken small 93, small uncial 94
-d m: capital narrow 73, uncial uncial 76, open small 79
-e m: small uncial 83, barred uncial 84, italic uncial 88
-f m: capital narrow 89, capital uncial 92, capital capital 92
-g m: curled uncial 83, short uncial 86, capital narrow 88
-h m: capital narrow 58, small narrow 78, tailed narrow 82
-i m: serifed uncial 88, capital narrow 88, capital uncial 90
-j m: capital uncial 84, barred uncial 85, small uncial 97
-k m: capital capital 62, small capital 66, looped narrow 71
-l m: tall narrow 89, capital narrow 90, long narrow 91
-m m: narrow narrow 55, capital capital 67, narrow capital 67
-a n: italic small 34, round small 63, arched split 66
-b n: capital capital 70, capital split 75, script split 77
-c n: capped split 71, small split 90, capped capital 94
-d n: open small 62, capital split 70, capital capital 70
-e n: italic small 68, small small 76, capital split 77
-f n: capital split 80, capital capital 81, hooked capital 100
-g n: capital split 78, short small 79, capital small 82
-h n: capital split 54, capital capital 55, small capital 86
-i n: capital small 79, capital capital 85, serifed split 89
-j n: capital split 83, capital small 84, small small 90
-k n: capital capital 59, small capital 67, looped capital 75
-l n: capital split 82, script split 82, tall capital 83
-m n: narrow capital 52, narrow split 58, capital capital 61
-n n: capital capital 0, wavy wavy 0, split split 55
-a o: round right 26, two-storey slanted 55, arched round 56
-b o: small left 56, capital left 66, script slanted 73
-c o: small right 44, broken right 64, capped right 67
-d o: capital left 41, uncial round 42, small right 57
-e o: uncial right 44, italic slanted 55, barred right 66
-f o: capital left 81, capital round 82, hooked round 85
-g o: capital right 37, small right 64, curled left 70
-h o: capital round 70, small slanted 75, capital left 77
-i o: capital right 83, capital left 85, capital round 86
-j o: capital round 82, capital left 85, barred round 88
-k o: capital round 80, capital left 82, capital right 92
-l o: script round 84, capital left 85, capital round 86
-m o: uncial round 69, uncial slanted 70, narrow round 77
-n o: split round 62, capital round 70, split left 73
-o o: round round 0, slanted slanted 0, slanted right 56
-a p: italic open 35, two-storey capital 57, leaning capital 57
-b p: script capital 100, capital capital 100, capital small 100
-c p: small small 74, small capital 78, broken capital 82
-d p: small small 0, open small 47, small capital 55
-e p: script capital 68, uncial capital 72, uncial small 73
-f p: capital open 99, small open 100, small small 100
-g p: small small 62, capital capital 66, spurred small 70
-h p: capital capital 57, capital small 87, small capital 100
-i p: capital capital 72, serifed capital 88, script capital 93
-j p: capital capital 75, small capital 81, barred capital 96
-k p: capital capital 95, small capital 100, looped capital 100
-l p: small small 77, long capital 80, script capital 97
-m p: narrow capital 79, narrow small 86, uncial capital 92
-n p: split capital 72, capital capital 75, split small 84
-o p: left small 64, left capital 65, slanted capital 76
-p p: capital capital 100, open open 100, small capital 100
-a q: arched capital 63, round capital 68, leaning capital 69
-b q: small small 0, capital small 75, script capital 86
-c q: capped capital 71, small capital 74, capped small 92
-d q: uncial capital 48, capital small 60, capital capital 74
-e q: small capital 74, uncial capital 75, barred capital 76
-f q: capital small 89, capital capital 91, hooked capital 92
-g q: curled capital 64, short capital 90, spurred capital 91
-h q: tailed small 58, capital capital 82, capital small 84
-i q: script capital 82, serifed capital 88, capital capital 92
-j q: capital capital 90, barred capital 95, small capital 96
-k q: looped small 70, small small 70, capital small 84
-l q: tall small 74, script small 86, capital small 87
-m q: uncial capital 66, narrow capital 73, narrow small 84
-n q: capital capital 69, small small 76, split capital 77
-o q: round capital 37, left capital 55, right small 65
-p q: small small 65, capital small 72, capital capital 84
-q q: capital capital 50, small capital 83, capital small 83
-a r: two-storey open 62, leaning capital 62, italic footed 67
-b r: capital hooked 98, script small 99, capital capital 100
-c r: capped footed 89, broken open 90, small capital 91
-d r: open open 81, small capital 85, uncial footed 87
-e r: script open 68, italic open 79, barred open 81
-f r: hooked open 87, capital footed 91, long capital 91
-g r: short hooked 63, capital capital 77, small hooked 86
-h r: capital capital 71, capital footed 78, capital small 79
-i r: serifed footed 65, capital small 65, small small 70
-j r: capital hooked 17, barred hooked 34, capital small 57
-k r: small capital 88, capital capital 89, capital footed 96
-l r: long small 75, long footed 82, long open 85
-m r: narrow capital 60, uncial capital 89, narrow small 90
-n r: capital capital 62, capital open 67, split capital 79
-o r: left capital 73, round small 80, round capital 81
-p r: capital footed 99, capital capital 100, capital hooked 100
-q r: capital footed 77, small capital 78, small footed 83
-r r: footed footed 87, capital capital 90, footed small 91
-a s: arched narrow 88, leaning narrow 88, capital small 88
-b s: capital broken 73, capital narrow 85, small narrow 100
-c s: capped broken 72, small small 79, capped narrow 80
-d s: uncial small 81, uncial narrow 86, capital narrow 95
-e s: script broken 54, uncial small 82, capital narrow 85
-f s: hooked narrow 77, long narrow 85, small broken 86
-g s: curled broken 63, short broken 76, capital broken 77
-h s: capital narrow 94, capital small 100, small narrow 100
-i s: script narrow 67, serifed narrow 70, capital narrow 78
-j s: barred narrow 72, barred broken 81, capital narrow 85
-k s: capital broken 81, small broken 87, capital narrow 94
-l s: long narrow 86, capital narrow 86, script narrow 91
-m s: uncial narrow 96, uncial broken 97, narrow narrow 100
-n s: split broken 86, small narrow 94, small small 97
-o s: round small 82, left small 87, round narrow 88
-p s: capital narrow 91, capital small 97, capital broken 100
-q s: capital narrow 88, capital small 91, capital broken 100
-r s: hooked narrow 65, footed narrow 68, footed broken 71
-s s: broken broken 4, narrow narrow 7, small narrow 35
-a t: curled hooked 68, capital capital 71, two-storey hooked 75
-b t: script hooked 83, small hooked 91, capital cross 93
-c t: capped capital 83, capped cross 83, broken capital 93
-d t: capital small 85, uncial small 85, capital cross 91
-e t: capital capital 76, capital cross 82, capital small 90
-f t: long cross 75, hooked cross 80, capital cross 84
-g t: curled small 92, capital cross 93, short cross 94
-h t: tailed hooked 79, small hooked 87, capital cross 89
-i t: capital capital 34, serifed capital 36, capital cross 38
-j t: barred cross 80, barred capital 81, barred small 81
-k t: capital small 83, capital cross 89, small small 89
-l t: long cross 38, long capital 51, capital capital 61
-m t: uncial hooked 85, uncial capital 88, uncial cross 91
-n t: small hooked 79, capital small 83, split small 84
-o t: slanted hooked 80, round small 81, round cross 85
-p t: capital cross 87, capital capital 92, open hooked 92
-q t: capital cross 76, capital small 80, small cross 82
-r t: footed capital 64, footed cross 73, hooked capital 78
-s t: narrow capital 68, narrow small 71, narrow cross 72
-t t: cross cross 37, capital cross 47, cross capital 47
-a u: arched capital 28, leaning capital 59, capital capital 66
-b u: script small 65, capital split 74, script capital 76
-c u: capped capital 70, small capital 79, broken capital 82
-d u: uncial capital 55, capital capital 61, uncial split 68
-e u: capital small 72, capital capital 75, uncial capital 81
-f u: capital capital 72, capital small 72, hooked capital 73
-g u: curled capital 66, capital capital 75, curled small 81
-h u: small small 50, capital split 55, capital capital 59
-i u: capital small 78, capital capital 85, serifed capital 92
-j u: barred capital 100, capital capital 100, barred split 100
-k u: capital split 68, capital small 70, small split 78
-l u: capital capital 75, capital small 80, tall capital 80
-m u: narrow split 68, narrow capital 71, small small 72
-n u: small small 0, split small 51, capital split 61
-o u: round capital 43, right split 69, round small 72
-p u: open small 59, capital small 61, capital capital 69
-q u: capital capital 65, capital small 79, small split 84
-r u: hooked capital 62, small split 63, capital small 63
-s u: broken split 85, narrow capital 87, small capital 91
-t u: cross split 86, cross small 88, cross capital 91
-u u: capital capital 61, split split 62, small small 100
-a v: capital small 27, leaning upright 28, leaning script 40
-b v: capital small 88, script script 89, small script 96
-c v: capped script 69, small script 78, broken script 79
-d v: uncial script 64, capital small 82, capital script 82
-e v: capital small 79, uncial script 79, small script 79
-f v: capital small 75, hooked upright 76, hooked small 80
-g v: curled script 69, capital script 74, short script 88
-h v: capital script 62, capital small 63, capital upright 66
-i v: capital upright 73, serifed small 76, capital script 77
-j v: barred small 82, capital upright 85, barred upright 85
-k v: capital small 60, capital script 64, capital upright 70
-l v: capital script 73, capital small 74, tall small 75
-m v: uncial script 78, narrow script 78, capital upright 80
-n v: split small 54, split script 55, split upright 66
-o v: round script 57, slanted small 78, left small 81
-p v: capital small 81, small script 97, open small 100
-q v: capital script 66, small upright 81, small small 92
-r v: footed small 65, hooked script 66, small script 66
-s v: narrow small 82, narrow upright 83, small small 85
-t v: capital small 77, cross small 81, hooked small 82
-u v: capital script 65, capital small 68, split small 69
-v v: small script 65, script small 65, script script 67
-a w: arched script 57, capital narrow 70, arched small 70
-b w: capital small 77, capital narrow 82, script round 83
-c w: capped script 87, small script 92, broken script 92
-d w: uncial script 69, capital narrow 76, capital script 84
-e w: capital narrow 91, capital small 91, small narrow 91
-f w: hooked script 89, capital narrow 90, capital script 91
-g w: curled script 83, capital script 90, short narrow 94
-h w: capital narrow 61, capital small 70, small round 79
-i w: capital narrow 88, serifed script 91, capital script 91
-j w: barred small 94, barred script 98, capital narrow 100
-k w: capital narrow 69, small narrow 77, capital small 80
-l w: tall narrow 89, capital narrow 90, capital small 92
+a a: leaning leaning 66, arched leaning 67, leaning arched 67
+a b: italic footed 46, hooked capital 52, round capital 58
+b b: capital capital 100, script capital 100, capital script 100
+a c: curled broken 64, two-storey broken 65, curled small 70
+b c: script broken 75, script small 83, small broken 84
+c c: broken capped 90, capped broken 90, broken broken 93
+a d: round capital 44, leaning capital 54, italic capital 56
+b d: footed open 58, script small 74, capital small 77
+c d: small capital 52, broken capital 72, broken uncial 72
+d d: uncial uncial 56, uncial capital 66, capital uncial 66
+a e: two-storey italic 18, curled small 27, leaning capital 62
+b e: capital script 48, script small 75, script italic 81
+c e: broken italic 68, capped script 79, small small 82
+d e: capital uncial 54, uncial small 67, uncial tailed 73
+e e: barred barred 46, italic italic 61, italic barred 65
+a f: leaning capital 59, arched capital 66, capital capital 68
+b f: capital capital 96, small capital 100, script capital 100
+c f: capped capital 86, broken capital 90, small capital 91
+d f: capital capital 91, capital hooked 93, small capital 94
+e f: capital small 80, barred hooked 80, uncial hooked 84
+f f: long long 29, long hooked 77, hooked long 77
+a g: arched capital 68, curled capital 71, round curled 72
+b g: small spurred 40, footed open 58, capital capital 66
+c g: capped short 80, small curled 83, capped curled 83
+d g: capital capital 43, capital curled 68, uncial curled 68
+e g: script curled 64, uncial capital 67, capital capital 74
+f g: hooked short 60, small small 75, small short 75
+g g: curled short 52, short curled 52, curled curled 63
+a h: arched capital 42, italic low 50, leaning capital 54
+b h: capital capital 74, script capital 99, capital low 100
+c h: broken low 88, broken tailed 89, broken small 91
+d h: capital capital 70, open low 73, open small 76
+e h: capital capital 58, barred capital 77, small low 81
+f h: capital capital 57, hooked capital 84, capital low 91
+g h: spurred low 68, spurred tailed 73, open small 73
+h h: capital capital 0, capital low 66, low capital 66
+a i: leaning capital 73, round capital 77, hooked capital 78
+b i: capital capital 80, script capital 87, small capital 89
+c i: capped serifed 68, capped dotted 68, capped capital 70
+d i: capital capital 73, uncial capital 87, capital dotted 88
+e i: capital serifed 62, capital capital 66, tailed capital 77
+f i: capital capital 58, capital dotted 67, capital serifed 71
+g i: curled capital 81, curled script 84, curled dotted 85
+h i: capital capital 71, low capital 74, small capital 85
+i i: capital capital 0, serifed serifed 0, small capital 17
+a j: leaning barred 66, arched capital 76, leaning capital 78
+b j: small small 87, script small 91, capital capital 95
+c j: small capital 53, small barred 63, capped capital 63
+d j: uncial capital 81, uncial barred 83, small small 89
+e j: uncial capital 64, uncial barred 78, capital capital 79
+f j: small small 47, hooked capital 50, hooked small 60
+g j: curled capital 66, curled barred 72, capital capital 83
+h j: low small 82, small small 83, low capital 86
+i j: serifed barred 54, dotted barred 69, capital capital 70
+j j: capital capital 85, capital barred 90, barred capital 90
+a k: hooked looped 65, leaning capital 72, round capital 74
+b k: capital capital 100, capital looped 100, capital small 100
+c k: capped capital 95, broken capital 98, broken looped 100
+d k: open looped 88, capital capital 97, small looped 99
+e k: capital capital 92, script looped 92, tailed capital 98
+f k: capital capital 89, capital small 97, long small 99
+g k: short small 81, short looped 83, spurred small 84
+h k: capital capital 76, capital small 85, capital looped 95
+i k: capital capital 72, capital small 84, script capital 86
+j k: small small 72, small looped 82, small capital 82
+k k: capital capital 95, small small 96, small capital 100
+a l: italic capital 73, hooked capital 74, leaning capital 74
+b l: capital long 93, capital capital 94, capital tall 97
+c l: broken footed 81, capped capital 83, small long 83
+d l: open capital 84, capital long 87, capital capital 88
+e l: capital capital 81, capital long 81, capital footed 83
+f l: long long 66, capital long 71, long footed 73
+g l: short tall 75, capital small 89, capital tall 91
+h l: capital tall 77, capital capital 78, capital long 82
+i l: capital long 37, capital capital 49, small capital 53
+j l: small tall 53, capital capital 59, small small 64
+k l: capital long 81, capital capital 87, capital tall 88
+l l: long long 30, capital long 67, long capital 67
+a m: capital capital 66, arched narrow 71, leaning capital 76
+b m: capital narrow 79, capital uncial 90, small uncial 95
+c m: broken uncial 86, capped narrow 94, small uncial 94
+d m: uncial uncial 79, capital narrow 80, capital uncial 85
+e m: barred uncial 85, small uncial 87, capital narrow 92
+f m: capital narrow 88, capital uncial 96, capital capital 97
+g m: curled uncial 85, capital uncial 91, short uncial 94
+h m: capital narrow 62, low capital 70, small narrow 87
+i m: capital narrow 86, capital uncial 90, capital capital 92
+j m: capital uncial 83, barred uncial 91, small uncial 98
+k m: capital capital 63, small capital 67, looped narrow 76
+l m: capital narrow 90, capital uncial 92, long narrow 93
+m m: narrow narrow 60, uncial capital 69, capital uncial 71
+a n: italic small 34, round small 61, leaning split 62
+b n: capital capital 76, capital split 79, script split 86
+c n: capped split 75, small split 91, capped small 96
+d n: open small 69, capital capital 74, uncial split 81
+e n: tailed split 73, capital capital 86, barred small 89
+f n: capital capital 88, capital small 91, hooked small 100
+g n: open small 78, capital split 79, short small 84
+h n: capital split 57, capital capital 58, low capital 70
+i n: capital small 73, dotted split 81, capital capital 82
+j n: capital small 84, capital split 86, small small 90
+k n: capital capital 59, small capital 68, capital split 76
+l n: long small 84, script split 86, capital capital 87
+m n: narrow capital 57, narrow split 60, uncial capital 65
+n n: capital capital 0, wavy wavy 0, split split 56
+a o: round right 27, leaning lidded 52, two-storey slanted 53
+b o: small left 59, capital left 67, script lidded 70
+c o: small right 45, broken right 62, capped slanted 64
+d o: uncial round 40, capital left 42, small right 58
+e o: uncial right 44, italic slanted 53, tailed left 71
+f o: capital cupped 82, capital round 85, hooked lidded 86
+g o: capital right 37, curled lidded 60, curled left 66
+h o: low lidded 70, capital round 71, capital cupped 79
+i o: capital right 78, capital round 78, dotted lidded 80
+j o: barred cupped 79, capital cupped 79, capital round 81
+k o: capital cupped 77, capital round 78, capital left 89
+l o: capital lidded 76, tall lidded 81, footed lidded 81
+m o: uncial lidded 69, uncial slanted 72, narrow cupped 79
+n o: split lidded 61, capital round 71, capital lidded 73
+o o: round round 0, slanted slanted 0, left right 0
+a p: italic open 34, hooked capital 45, leaning capital 58
+b p: capital capital 99, small small 100, script small 100
+c p: small small 76, small capital 79, broken capital 83
+d p: small small 0, open small 46, small capital 53
+e p: script capital 70, uncial capital 74, small capital 75
+f p: capital capital 85, hooked capital 97, capital small 100
+g p: capital capital 64, open open 66, spurred small 78
+h p: capital capital 59, low capital 94, capital small 97
+i p: capital capital 66, dotted capital 83, script capital 83
+j p: capital capital 71, small capital 76, barred capital 90
+k p: capital capital 92, small small 99, looped small 100
+l p: long capital 76, small small 77, capital capital 82
+m p: narrow capital 88, uncial small 95, uncial capital 97
+n p: capital capital 82, small capital 94, capital small 97
+o p: left capital 66, left small 70, lidded capital 71
+p p: capital capital 89, small capital 100, capital small 100
+a q: arched capital 66, capital capital 69, round capital 71
+b q: small small 0, capital small 79, script capital 85
+c q: capped capital 78, small capital 78, capped small 100
+d q: uncial capital 47, capital small 63, capital capital 74
+e q: tailed capital 70, uncial capital 79, barred capital 81
+f q: capital capital 90, hooked capital 94, capital small 97
+g q: curled capital 65, short capital 91, curled small 92
+h q: low small 62, tailed small 66, capital capital 81
+i q: script capital 80, serifed capital 85, dotted capital 87
+j q: capital capital 90, barred capital 96, small capital 98
+k q: looped small 73, small small 77, capital capital 93
+l q: small small 77, footed small 86, capital capital 89
+m q: uncial capital 69, narrow capital 74, uncial small 92
+n q: capital capital 69, split capital 77, small small 77
+o q: round capital 36, left capital 55, right capital 64
+p q: small small 70, capital small 73, capital capital 81
+q q: capital capital 51, small capital 88, capital small 88
+a r: hooked capital 49, italic open 68, round capital 70
+b r: capital flagged 95, script tall 96, small tall 97
+c r: capped footed 79, capped flagged 83, broken footed 87
+d r: uncial tall 82, small capital 84, open open 85
+e r: script open 70, capital flagged 83, barred open 83
+f r: capital flagged 76, capital tall 80, capital hooked 82
+g r: short hooked 64, capital capital 77, curled hooked 89
+h r: capital capital 73, capital flagged 78, capital footed 79
+i r: capital flagged 51, small flagged 55, serifed footed 57
+j r: capital hooked 14, barred hooked 30, barred footed 47
+k r: capital flagged 88, small tall 92, capital footed 92
+l r: long tall 61, tall tall 66, capital flagged 68
+m r: narrow capital 62, narrow flagged 90, uncial small 94
+n r: capital capital 62, capital open 68, split capital 83
+o r: left capital 75, cupped flagged 75, lidded hooked 76
+p r: capital flagged 83, capital tall 86, capital hooked 90
+q r: small capital 80, capital footed 80, capital tall 82
+r r: flagged flagged 71, footed flagged 72, flagged footed 72
+a s: capital narrow 83, capital small 84, arched narrow 86
+b s: capital broken 78, capital narrow 86, script narrow 97
+c s: small small 69, small narrow 71, capped broken 73
+d s: uncial small 78, uncial narrow 85, capital narrow 93
+e s: script broken 54, uncial small 75, uncial narrow 77
+f s: hooked narrow 70, capital narrow 80, long narrow 80
+g s: curled broken 60, short broken 74, capital broken 80
+h s: capital narrow 88, low narrow 91, capital small 99
+i s: script narrow 54, capital narrow 63, small narrow 65
+j s: barred narrow 64, capital narrow 72, barred broken 80
+k s: capital broken 80, capital narrow 88, small broken 89
+l s: script narrow 71, capital narrow 73, long narrow 74
+m s: uncial narrow 96, uncial broken 98, narrow narrow 99
+n s: small narrow 89, split broken 91, capital narrow 96
+o s: cupped broken 68, round small 79, lidded broken 83
+p s: capital narrow 85, capital small 95, small narrow 97
+q s: capital narrow 89, capital small 92, small narrow 96
+r s: hooked narrow 54, flagged narrow 60, footed narrow 62
+s s: broken broken 4, narrow narrow 6, small narrow 30
+a t: curled hooked 67, capital capital 67, capital straight 67
+b t: script hooked 87, footed hooked 89, small hooked 95
+c t: capped cross 73, capped capital 74, capped straight 75
+d t: uncial small 85, capital small 87, capital cross 92
+e t: capital capital 71, capital cross 76, capital straight 77
+f t: hooked cross 72, long cross 73, capital cross 75
+g t: short straight 85, capital straight 88, curled capital 90
+h t: low hooked 77, tailed hooked 81, capital straight 84
+i t: dotted capital 26, capital capital 29, capital cross 32
+j t: small straight 68, small cross 74, capital straight 74
+k t: capital cross 81, small straight 84, small small 90
+l t: long cross 33, footed capital 39, footed cross 41
+m t: uncial hooked 92, uncial capital 93, uncial cross 94
+n t: small hooked 79, split hooked 85, capital small 86
+o t: cupped cross 75, cupped small 79, slanted hooked 81
+p t: capital cross 84, capital capital 87, capital straight 88
+q t: capital cross 75, capital straight 77, small straight 81
+r t: flagged cross 55, flagged capital 59, footed capital 61
+s t: narrow capital 62, narrow small 62, narrow cross 64
+t t: cross cross 34, capital cross 43, cross capital 43
+a u: arched capital 27, leaning capital 60, capital capital 65
+b u: footed small 65, script capital 75, script split 82
+c u: capped capital 73, small capital 77, broken capital 81
+d u: uncial capital 52, capital capital 56, uncial split 67
+e u: capital small 78, capital capital 78, tailed small 80
+f u: hooked capital 74, capital capital 75, capital split 75
+g u: curled capital 62, capital capital 70, curled small 86
+h u: low small 37, small small 55, capital split 58
+i u: capital small 73, capital capital 78, dotted capital 88
+j u: capital small 95, small small 95, capital capital 95
+k u: capital split 67, capital small 75, small split 82
+l u: capital capital 75, capital small 81, tall capital 81
+m u: narrow split 71, small small 73, uncial capital 73
+n u: small small 0, split small 47, capital split 65
+o u: round capital 40, cupped capital 48, right split 67
+p u: open small 64, capital small 64, capital capital 65
+q u: capital capital 65, capital small 87, small capital 93
+r u: hooked capital 60, small split 66, footed split 66
+s u: narrow capital 79, small capital 86, narrow small 89
+t u: cross split 82, straight split 83, capital split 84
+u u: capital capital 56, split split 65, small small 97
+a v: capital small 25, leaning upright 26, leaning script 37
+b v: script small 92, capital small 94, capital upright 99
+c v: capped script 69, small script 74, broken script 75
+d v: uncial script 62, capital small 78, capital script 79
+e v: tailed script 75, uncial script 77, small script 77
+f v: capital small 74, hooked upright 76, hooked small 80
+g v: curled script 64, capital script 70, short script 92
+h v: capital small 61, capital script 63, capital upright 64
+i v: capital upright 66, capital script 69, capital small 70
+j v: barred small 80, barred upright 80, capital script 80
+k v: capital small 56, capital script 61, small small 72
+l v: capital small 71, tall small 73, long upright 78
+m v: uncial script 77, narrow script 80, capital upright 82
+n v: split small 50, split script 56, split upright 64
+o v: cupped small 54, round script 55, lidded upright 71
+p v: capital small 83, capital upright 89, small upright 100
+q v: capital script 64, small upright 89, small small 99
+r v: hooked script 63, flagged small 63, footed small 63
+s v: narrow small 77, narrow script 79, narrow upright 79
+t v: straight small 67, capital small 76, cross small 77
+u v: capital script 60, capital small 63, split small 68
+v v: small script 58, script small 58, script script 63
+a w: arched script 59, capital narrow 74, arched small 74
+b w: capital small 86, script round 87, script script 87
+c w: small script 91, capped script 95, capped narrow 97
+d w: uncial script 70, capital script 84, capital narrow 85
+e w: capital narrow 92, tailed narrow 93, uncial script 93
+f w: capital narrow 88, hooked script 93, capital script 96
+g w: curled script 84, capital script 89, capital narrow 100
+h w: capital narrow 66, capital small 76, low round 81
+i w: capital narrow 86, capital script 91, serifed script 95
+j w: barred small 99, capital narrow 99, barred script 100
+k w: capital narrow 70, capital small 80, small narrow 80
+l w: capital narrow 91, long narrow 95, capital script 95
 m w: small round 0, narrow narrow 0, uncial script 6
-n w: capital narrow 48, capital small 52, split narrow 69
-o w: round script 72, round narrow 78, slanted script 79
-p w: capital narrow 79, open round 81, capital small 84
-q w: capital script 71, capital small 81, capital narrow 83
-r w: capital narrow 74, small narrow 82, hooked script 83
-s w: small small 90, narrow script 97, small script 97
-t w: small small 83, capital script 90, hooked small 91
-u w: split narrow 68, split small 82, split script 90
-v w: small small 65, upright small 70, upright narrow 71
-w w: small small 53, small narrow 59, narrow small 59
-a x: capital small 63, leaning small 74, capital script 76
-b x: small script 87, script script 93, capital script 97
-c x: small script 77, capped script 87, capped small 91
-d x: capital script 86, uncial script 87, small script 89
-e x: uncial script 81, small script 81, small small 88
-f x: hooked small 92, hooked script 92, capital small 95
-g x: capital script 85, curled script 92, spurred script 92
-h x: capital script 90, capital small 96, small script 100
-i x: script script 79, serifed script 80, script small 82
-j x: barred small 82, barred script 88, capital small 89
-k x: capital small 59, small small 64, capital script 93
-l x: script script 86, script small 86, long small 92
-m x: capital small 73, capital script 93, uncial small 94
-n x: capital small 74, capital script 91, split script 94
-o x: round script 85, left script 86, right script 86
-p x: small script 87, capital script 92, capital small 94
-q x: capital script 81, small script 91, small small 99
-r x: small script 75, capital small 79, hooked small 86
-s x: small script 75, narrow small 81, small small 87
-t x: small small 77, capital small 81, small script 82
-u x: capital small 86, split script 95, small script 98
-v x: script small 55, small small 56, small script 73
-w x: small small 73, narrow small 80, small script 82
-x x: small small 0, script script 0, small script 69
-a y: arched short 65, capital small 67, capital capital 68
-b y: script straight 43, script round 71, capital short 81
-c y: capped short 78, small short 80, capped straight 91
-d y: uncial short 80, capital straight 84, uncial small 88
-e y: uncial short 81, capital short 85, capital straight 88
-f y: hooked short 57, small small 65, small round 72
-g y: curled short 65, capital short 85, curled small 88
-h y: small straight 0, small round 53, small short 75
-i y: capital capital 68, small capital 72, serifed small 81
-j y: barred small 87, barred capital 88, capital capital 91
-k y: looped straight 62, small straight 66, capital capital 71
-l y: small capital 70, tall straight 73, small straight 75
-m y: small straight 77, narrow straight 85, uncial straight 86
-n y: small straight 48, small round 61, split straight 73
-o y: slanted round 77, slanted straight 78, round short 81
-p y: open round 73, open straight 78, capital short 80
-q y: capital short 86, capital straight 93, capital small 94
-r y: hooked short 51, footed capital 78, open straight 80
-s y: narrow small 87, small small 88, broken short 92
-t y: capital capital 73, cross capital 77, small capital 81
-u y: split straight 89, small small 91, capital small 94
-v y: upright straight 82, script short 88, script small 89
-w y: narrow capital 84, small capital 86, small small 87
-x y: small capital 67, small small 71, script small 78
-y y: capital capital 88, small capital 97, capital small 97
-a z: leaning barred 69, capital barred 69, leaning small 72
-b z: capital barred 92, small barred 100, script barred 100
-c z: broken small 86, capped small 88, capped barred 95
-d z: capital barred 94, uncial barred 97, open barred 97
-e z: capital barred 55, barred barred 74, small small 88
-f z: capital barred 70, hooked barred 79, small small 82
-g z: short barred 85, capital barred 88, curled barred 94
-h z: capital barred 90, small barred 100, tailed barred 100
-i z: serifed small 54, capital small 70, small barred 81
-j z: barred small 63, capital small 80, small small 89
-k z: capital barred 83, capital small 85, small barred 86
-l z: capital small 84, long small 86, tall small 89
-m z: uncial barred 91, capital barred 94, narrow barred 96
-n z: split small 95, small barred 97, capital barred 100
-o z: round small 87, left small 93, right small 95
-p z: capital barred 90, open barred 100, small barred 100
-q z: capital small 91, capital barred 92, small barred 100
-r z: footed small 71, hooked small 77, small barred 80
-s z: narrow small 83, small small 88, broken small 100
-t z: capital small 62, cross small 69, small small 83
-u z: capital small 91, split small 95, small barred 96
-v z: upright small 66, script barred 75, small small 79
-w z: small small 90, script barred 94, narrow barred 96
-x z: small small 66, small barred 72, script barred 83
-y z: small small 86, short barred 88, short small 88
-z z: small small 4, barred barred 4, small barred 19
+n w: capital narrow 51, capital small 54, capital script 70
+o w: cupped script 66, round narrow 80, cupped narrow 81
+p w: open round 85, capital script 85, open script 88
+q w: capital script 74, capital small 87, capital narrow 88
+r w: capital narrow 77, hooked script 82, small narrow 82
+s w: small small 93, narrow script 95, narrow narrow 99
+t w: capital script 92, cross narrow 93, cross script 98
+u w: split narrow 75, split small 89, capital script 89
+v w: small small 68, upright small 74, upright narrow 76
+w w: small small 53, small narrow 58, narrow small 58
+a x: capital small 63, capital script 71, leaning small 73
+b x: small script 91, script script 97, capital script 100
+c x: small script 74, capped script 85, broken small 87
+d x: uncial script 85, capital script 86, uncial small 91
+e x: uncial script 78, small script 78, small small 81
+f x: hooked small 90, hooked script 90, capital small 91
+g x: capital script 84, curled script 87, spurred script 92
+h x: capital script 83, capital small 87, low small 91
+i x: capital small 76, script script 79, script small 79
+j x: barred small 80, capital small 80, capital script 83
+k x: capital small 57, small small 62, capital script 86
+l x: script script 84, script small 86, long small 87
+m x: capital small 79, uncial small 92, narrow script 94
+n x: capital small 75, split small 88, split script 88
+o x: round script 81, left script 85, right script 85
+p x: capital small 92, capital script 93, small script 93
+q x: capital script 84, capital small 96, small script 98
+r x: small script 73, capital small 77, hooked small 79
+s x: small script 74, narrow small 78, small small 85
+t x: small small 77, straight script 77, small script 80
+u x: capital small 79, split script 89, small small 90
+v x: script small 50, small small 55, small script 69
+w x: small small 76, narrow small 86, small script 86
+x x: small small 0, script script 0, small script 62
+a y: arched short 65, capital capital 66, capital small 68
+b y: footed straight 40, small straight 61, footed round 68
+c y: small short 77, capped short 78, capped capital 91
+d y: uncial short 84, uncial small 87, capital straight 95
+e y: uncial short 80, tailed short 83, capital short 83
+f y: hooked short 55, small small 64, small round 73
+g y: curled short 59, curled small 82, capital short 82
+h y: small straight 0, low straight 28, low short 52
+i y: capital capital 59, small capital 62, dotted capital 71
+j y: capital capital 81, small capital 83, barred capital 85
+k y: looped straight 61, capital capital 67, small straight 72
+l y: small capital 62, footed small 66, small straight 73
+m y: small straight 80, uncial straight 86, uncial round 88
+n y: small straight 51, small round 65, split straight 73
+o y: cupped small 80, slanted straight 83, slanted round 83
+p y: capital short 82, open straight 84, open round 84
+q y: capital small 91, capital capital 93, capital short 94
+r y: hooked short 47, footed capital 73, tall capital 74
+s y: narrow small 84, broken capital 85, small small 86
+t y: straight capital 63, capital capital 68, straight small 76
+u y: split capital 92, small small 94, capital straight 97
+v y: small small 86, upright capital 88, small capital 88
+w y: narrow capital 84, small capital 87, narrow short 89
+x y: small capital 63, small small 70, script capital 77
+y y: capital capital 83, small capital 91, capital small 91
+a z: capital barred 69, leaning barred 72, leaning small 75
+b z: capital small 97, footed barred 100, small barred 100
+c z: capped small 78, capped barred 86, broken small 90
+d z: capital small 94, uncial barred 100, open barred 100
+e z: capital barred 51, barred barred 80, tailed barred 90
+f z: capital barred 67, hooked barred 78, small small 78
+g z: short small 88, curled small 94, capital barred 97
+h z: capital barred 90, low small 98, small barred 100
+i z: serifed small 52, dotted small 54, capital small 65
+j z: barred small 60, capital small 76, small small 82
+k z: capital barred 85, capital small 89, small barred 90
+l z: capital small 73, tall small 78, footed small 81
+m z: uncial small 98, capital barred 100, narrow barred 100
+n z: split small 91, small small 93, capital barred 100
+o z: lidded small 86, cupped small 86, round barred 95
+p z: capital small 88, open barred 100, small barred 100
+q z: capital small 89, capital barred 92, small barred 100
+r z: flagged small 64, footed barred 70, hooked small 74
+s z: narrow small 81, small small 85, broken small 99
+t z: straight small 57, capital small 60, cross small 63
+u z: capital small 89, split small 93, small barred 98
+v z: upright small 67, script barred 77, small small 79
+w z: script small 98, small small 98, narrow barred 100
+x z: small small 69, small barred 77, script barred 87
+y z: small small 86, capital small 87, short barred 88
+z z: small small 4, barred barred 4, small barred 17
