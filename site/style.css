@@ -5,12 +5,14 @@
 :root {
   --font-heading: "Iowan Old Style", "Palatino Linotype", Palatino, Georgia, "Liberation Serif", serif;
   --radius: 0.625rem;
+  --desk: light-dark(#f6f0e5, #171513);
+  --alarm: light-dark(#b02626, #ff8f85);
   --chosen: light-dark(#fbe9d7, #3b2a20);
 }
 
 html,
 body {
-  background: light-dark(#f6f0e5, #171513);
+  background: var(--desk);
 }
 
 main {
@@ -18,7 +20,7 @@ main {
   grid-template-columns: 19rem minmax(0, 1fr);
   align-items: start;
   gap: 1rem 2rem;
-  max-width: 86rem;
+  max-width: 80rem;
   margin-inline: auto;
   padding: 1rem 1.5rem 3rem;
 }
@@ -77,7 +79,7 @@ h2 {
 .natural { --grade: light-dark(#1d7548, #6fd39c) }
 .easy { --grade: light-dark(#5c7412, #bdd565) }
 .strained { --grade: light-dark(#a35c00, #f2b556) }
-.tangled { --grade: light-dark(#bb2a2a, #ff8f85) }
+.tangled { --grade: var(--alarm) }
 
 .specimen {
   display: block;
@@ -86,12 +88,30 @@ h2 {
 }
 
 .problem {
-  color: light-dark(#a3261a, #ffab9e);
+  color: var(--alarm);
   font-size: 0.875rem;
 }
 
 .problem:not(:empty) {
   margin-top: 0.375rem;
+}
+
+/* With room to spare, the card and its partners stay in sight while the rest scrolls. */
+@media (width > 60rem) and (min-height: 46rem) {
+  .hunt,
+  .stage {
+    position: sticky;
+    top: 0.75rem;
+    z-index: 1;
+  }
+
+  .stage {
+    box-shadow: 0 0 0 0.75rem var(--desk);
+  }
+
+  .stage ~ section :is(button, input) {
+    scroll-margin-top: 32rem;
+  }
 }
 
 /* In one column, the card comes straight after the word, so that it's in sight while typing. */

@@ -30,3 +30,32 @@ test "a mistake is explained, and the card keeps the last word that was typed on
   tab.type("Type a word", "noon")
   expect not tab.is_visible("A card has room for 12 letters at most.")
 }
+
+test "an example is typed for you" {
+  tab = open_tab("/")
+  tab.click("Type mom")
+  expect tab.value("Type a word") == "mom"
+  expect tab.texts(css("figcaption b")) == ["mom", "wow"]
+}
+
+test "the longest word fits a phone, and stays inside the card's border with every pen" {
+  set_time_limit(120s)
+  tab = open_tab("/")
+  tab.resize(340, 700)
+  tab.type("Type a word", "wmwmwmwmwmwm")
+  tab.click("Keep on shelf")
+  expect not tab.overflows_horizontally(css("html"))
+  for pen in ["Quill", "Brush", "Marker"] {
+    tab.click(pen)
+    paper = tab.bounding_box(css("#card .paper"))
+    first = tab.bounding_box(css("#card .lettering path:first-child"))
+    last = tab.bounding_box(css("#card .lettering path:last-child"))
+    expect first.x > paper.x + 8.0 and last.x + last.width < paper.x + paper.width - 8.0
+  }
+}
+
+test "nothing that someone does at random breaks the page" {
+  set_time_limit(120s)
+  tab = open_tab("/")
+  tab.run_random_steps(60)
+}

@@ -7,6 +7,7 @@ header {
 }
 
 header p {
+  flex: 1;
   color: var(--muted-foreground);
   font-size: 0.8125rem;
 }
@@ -80,6 +81,10 @@ ol {
   white-space: nowrap;
 }
 
+.misread .verdict {
+  color: var(--alarm);
+}
+
 .slider {
   display: flex;
   align-items: center;
@@ -111,7 +116,10 @@ input::-webkit-slider-thumb {
   width: 1.125rem;
   height: 1.125rem;
   appearance: none;
+  border: 0;
+  border-image: none;
   border-radius: 50%;
+  box-shadow: none;
   background: var(--primary);
 }
 
@@ -141,4 +149,11 @@ input::-moz-range-thumb {
   color: var(--foreground);
   background: var(--chosen);
   box-shadow: inset 0 0 0 1px var(--primary);
+}
+
+@media (max-width: 40rem) {
+  header p {
+    order: 1;
+    flex-basis: 100%;
+  }
 }

@@ -74,8 +74,9 @@ view Side(intended: Letter, strokes: [Stroke], pen: Pen, is_turned: Bool) {
   live reading =
     reader.read_as(intended, if is_turned { geometry.turn(strokes) } else { strokes.list() })
   live doubt = @reading.doubt.round().to_int_clamped(0, 100)
+  live is_misread = @reading.mistaken_for is not none
 
-  <div class="side {grade(@doubt).name}">
+  <div class="side {grade(@doubt).name}" class.misread={@is_misread}>
     <Specimen strokes={strokes} pen={pen} is_turned={is_turned}/>
     <span class="clarity" aria-hidden="true"><span style.width="{100 - @doubt}%"></span></span>
     <span class="verdict">

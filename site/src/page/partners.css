@@ -5,7 +5,7 @@
 }
 
 .ranking {
-  max-height: max(20rem, 100vh - 27rem);
+  max-height: max(17rem, 100vh - 24rem);
   overflow: auto;
   border: 1px solid var(--border);
   border-radius: var(--radius);
@@ -95,6 +95,11 @@ form {
 
 label {
   font-size: 0.8125rem;
+}
+
+.own button {
+  border: 1px solid var(--input);
+  background: var(--card);
 }
 
 .own {

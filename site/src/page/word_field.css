@@ -13,3 +13,18 @@ label {
   gap: 0;
   font: 600 1.1rem var(--font-heading);
 }
+
+.examples {
+  display: flex;
+  flex-wrap: wrap;
+  align-items: baseline;
+  gap: 0 0.625rem;
+  margin-top: 0.25rem;
+  color: var(--muted-foreground);
+  font-size: 0.8125rem;
+}
+
+.examples button {
+  padding-block: 0.25rem;
+  font-size: inherit;
+}

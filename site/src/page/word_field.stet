@@ -2,6 +2,8 @@
 import ../rules/words { WordError, max_letters, min_letters }
 import ./studio
 
+const examples: List<Text> = ["mom", "hello", "hooray", "yeah", "honey"]
+
 pub view WordField() {
   <div class="word-field">
     <label for="word"><span class="step" aria-hidden="true">"1"</span>"Type a word"</label>
@@ -18,6 +20,14 @@ pub view WordField() {
     <p id="word-problem" class="problem" role="status">
       if studio.typing_problem is some(problem) { {explain(problem)} }
     </p>
+    <div class="examples">
+      "Or try"
+      for example in examples {
+        <button class="link" aria-label="Type {example}" on.click={studio.type_word(example)}>
+          {example}
+        </button>
+      }
+    </div>
   </div>
 }
 
