@@ -91,6 +91,13 @@ ol {
   gap: 0.375rem;
 }
 
+.perfect {
+  color: var(--muted-foreground);
+  font: italic 0.8125rem / 1.875rem var(--font-heading);
+  text-align: center;
+  white-space: nowrap;
+}
+
 /* Neither end of the slider is "more", so its track isn't filled. A notch marks the middle. */
 input {
   flex: 1;

@@ -1,6 +1,6 @@
 // The bench has a tile for each shape, which shows both of its readings and lets them be tuned.
 import ../card/style { Pen }
-import ../rules/design { Lean, Pair, Tuning, WayIndex, even_lean, ways_per_pair }
+import ../rules/design { Lean, Pair, Tuning, WayIndex, ways_per_pair }
 import ../rules/ranking { grade }
 import ../rules/words { Letter }
 import ../shapes/geometry { Stroke }
@@ -8,6 +8,9 @@ import ../shapes/reader { Reading }
 import ../shapes/ways
 import ./art { Specimen }
 import ./studio
+
+// Letters that are this close to each other leave a slider with nothing to change.
+const perfect_strain = 5
 
 pub view Bench() {
   live current = studio.card.design
@@ -48,21 +51,29 @@ view Tile(number: Int, pair: Pair, tuning: Tuning, pen: Pen, on.lean: Lean, on.w
       <Side intended={pair.upright} strokes={@shape} pen={pen} is_turned={false}/>
       <Side intended={pair.turned} strokes={@shape} pen={pen} is_turned={true}/>
     </div>
-    <div class="slider">
-      <span aria-hidden="true">{pair.upright.name}</span>
-      <input
-        type="range"
-        min="0"
-        max="100"
-        aria-label="Lean of shape {number}"
-        aria-valuetext={describe_lean(pair, tuning.lean)}
-        value={tuning.lean}
-        on.input={on.lean(value)}
-      />
-      <span aria-hidden="true">{pair.turned.name}</span>
-    </div>
+    if @strain <= perfect_strain {
+      <p class="perfect">"A perfect match already"</p>
+    } else {
+      <LeanSlider number={number} pair={pair} lean={tuning.lean} on.slide={on.lean(value)}/>
+    }
     <WayChoices number={number} pair={pair} chosen={tuning.way} pen={pen} on.pick={on.way(value)}/>
   </li>
+}
+
+view LeanSlider(number: Int, pair: Pair, lean: Lean, on.slide: Lean) {
+  <div class="slider">
+    <span aria-hidden="true">{pair.upright.name}</span>
+    <input
+      type="range"
+      min="0"
+      max="100"
+      aria-label="Lean of shape {number}"
+      aria-valuetext={describe_lean(pair, lean)}
+      value={lean}
+      on.input={on.slide(value)}
+    />
+    <span aria-hidden="true">{pair.turned.name}</span>
+  </div>
 }
 
 fn describe_lean(pair: Pair, lean: Lean) -> Text {

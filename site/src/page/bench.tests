@@ -40,7 +40,7 @@ test "the card is drawn with the tuning that the tiles show" {
   tab.click("Draw shape 2 in way 3")
   tab.click("Draw shape 4 in way 2")
   tab.type("Lean of shape 4", "80")
-  expect leans(tab) == ["50", "15", "50", "80"]
+  expect leans(tab) == ["none", "15", "none", "80"]
   expect tab.attribute("Draw shape 4 in way 2", "aria-pressed") == "true"
   expect tab.texts(css(".strain b"))[3] == "{ways.strain(Pair { upright: :e, turned: :a }, 1)}"
 
@@ -65,13 +65,20 @@ test "tuning survives a look at another partner or word, until it's reset" {
   expect tab.is_disabled("Reset shapes")
   tab.type("Lean of shape 2", "15")
   tab.click("away")
-  expect leans(tab) == ["50", "15", "50", "50"]
+  expect leans(tab) == ["none", "15", "none", "50"]
   tab.click("Itself")
-  expect leans(tab) == ["50", "50", "50", "50"]
+  expect leans(tab) == List.filled(4, "50")
   tab.click("away")
   tab.type("Type a word", "birthday")
   tab.type("Type a word", "home")
-  expect leans(tab) == ["50", "15", "50", "50"]
+  expect leans(tab) == ["none", "15", "none", "50"]
   tab.click("Reset shapes")
-  expect leans(tab) == ["50", "50", "50", "50"] and paths(tab, "#card .lettering") == untuned
+  expect leans(tab) == ["none", "50", "none", "50"] and paths(tab, "#card .lettering") == untuned
+}
+
+test "a perfect match has no slider, until it's drawn in a way that needs one" {
+  tab = open_tab("/")
+  expect tab.texts(css(".tile:nth-child(1) .perfect")) == ["A perfect match already"]
+  tab.click("Draw shape 1 in way 3")
+  expect leans(tab) == ["50", "50", "none", "50"]
 }

@@ -19,6 +19,10 @@ pub fn paths(tab: BrowserTab, inside: Str) -> List<Text> {
   })
 }
 
+// Each tile's slider, or "none" for a perfect match, which doesn't have one.
 pub fn leans(tab: BrowserTab) -> List<Text> {
-  List.filled_by(tab.count(css(".tile")), i => tab.value("Lean of shape {i + 1}"))
+  List.filled_by(tab.count(css(".tile")), i => {
+    slider = "Lean of shape {i + 1}"
+    if tab.is_visible(slider) { tab.value(slider) } else { "none" }
+  })
 }

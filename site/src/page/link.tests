@@ -5,16 +5,16 @@ with test_tabs
 
 test "a copied link opens the very same card, even straight after a change" {
   tab = open_tab("/")
-  tab.type("Type a word", "sumo")
+  tab.type("Type a word", "hello")
   tab.click("Moss paper")
   tab.type("Lean of shape 3", "12")
   tab.click("Copy link")
   copied = tab.copied() else panic("nothing was copied")
-  query = "?card=sumo-owns-quill-moss-hints-0.50-0.50-0.12-0.50"
+  query = "?card=hello-alley-quill-moss-hints-0.50-0.50-0.12-0.50-0.50"
   expect copied.starts_with("http") and copied.ends_with("/{query}")
 
   friend = open_tab("/{query}", browser: "friend")
-  expect friend.value("Type a word") == "sumo" and readings(friend) == ["sumo", "owns"]
+  expect friend.value("Type a word") == "hello" and readings(friend) == ["hello", "alley"]
   expect paths(friend, "#card .lettering") == paths(tab, "#card .lettering")
   expect friend.attribute(css("#card .paper"), "fill") == "#1f4537"
 }

@@ -5,7 +5,7 @@
 }
 
 .ranking {
-  max-height: max(17rem, 100vh - 24rem);
+  max-height: max(17rem, 100vh - 25.25rem);
   overflow: auto;
   border: 1px solid var(--border);
   border-radius: var(--radius);

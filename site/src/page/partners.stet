@@ -14,7 +14,10 @@ pub view Partners() {
     <h2 id="partners-title"><span class="step" aria-hidden="true">"2"</span>"Try a partner"</h2>
     <p class="summary">
       "{studio.suggestions.size.with_commas()} words are as long as “{spell(studio.word)}”. "
-      "Those whose worst letter pair is least strained come first."
+      "They're ranked by the strain on their worst letter pair, from 0 to 100. "
+      if grade(studio.suggestions[0].worst) is :tangled {
+        <strong>"Even the best has a tangled pair, so a shorter word may suit you better."</strong>
+      }
     </p>
     <Ranking key={spell(studio.word)}/>
     <OwnPartner key={spell(studio.word)}/>

@@ -69,3 +69,10 @@ test "a partner of your own has to be as long as the word" {
   tab.click("Itself")
   expect readings(tab) == ["home", "home"]
 }
+
+test "the page admits it when a word has no good partner" {
+  tab = open_tab("/")
+  expect not tab.has_text(css(".summary"), "Even the best has a tangled pair")
+  tab.type("Type a word", "togetherness")
+  expect tab.has_text(css(".summary"), "Even the best has a tangled pair")
+}

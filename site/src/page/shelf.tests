@@ -23,7 +23,8 @@ test "a kept card is there on a later visit, just as it was" {
   later.type("Type a word", "hello there")
   later.click("Open home / away")
   expect later.value("Type a word") == "home" and readings(later) == ["home", "away"]
-  expect leans(later) == ["50", "10", "50", "50"] and paths(later, "#card .lettering") == lettering
+  expect leans(later) == ["none", "10", "none", "50"]
+    and paths(later, "#card .lettering") == lettering
   expect later.attribute(css("#card .paper"), "fill") == "#fbdcd9"
 }
 

@@ -51,11 +51,11 @@ test "the card spins, resting at each reading, until it's stopped" {
 test "tuning stops a spinning card, but leaves one that was turned by hand" {
   tab = open_tab("/")
   wait(5s)
-  tab.type("Lean of shape 1", "30")
+  tab.type("Lean of shape 2", "30")
   wait(5s)
   expect pose(tab) == upright and tab.is_visible("Spin")
   tab.click("Turn it over")
-  tab.type("Lean of shape 1", "40")
+  tab.type("Lean of shape 2", "40")
   wait(2s)
   expect pose(tab) == upside_down
   tab.type("Type a word", "noon")
