@@ -7,16 +7,15 @@ bus but buy bye cab can cap car cat cod cog coo cot cow coy cry cub cue cup cut 
 dew did dig dim dip doe dog dot dry dub due dug duo dye ear eat ebb eel egg ego elf elk elm emu end
 era eve ewe eye fab fan far fed fee fen few fig fin fir fit fix fly foe fog for fox fry fun fur gal
 gap gem get gig gin gnu god goo got gum guy gym had ham hat hay hem hen her hey hid him hip his hit
-hoe hog hop hot how hub hue hug huh hum hut ice icy imp ink inn ion its ivy jam jar jaw jay jet jig
-job jog jot joy jug key kid kin kit koi lab lad lap law lay led leg let lid lip lit log lot low mad
-man map mat may men met mew mix mom moo mop mow mud mug mum nan nap net new nib nod nor not now nun
-nut oak oar oat odd ode off oil old one ooh orb ore our out owe owl own pad pal pan pat paw pay pea
-peg pen pep pet pie pig pin pip pod pop pot pro pub pug pun pup put rag ram ran rap rat raw ray red
-rib rim rod roe rot row rub rug rum run rye sad sap sat saw say sea see set sew she shy sip sir sis
-sit six ski sky sly sob son sow soy spa spy sub sum sun tab tag tan tap tea ten the tie tin tip toe
-ton too top tot tow toy try tub tug two urn use van vat vet via vim vow wag was wax way web wed wee
-wet who why wig win wit wok won woo wow yak yam yap yay yen yep yes yet yew yip you yum zap zen zip
-zoo
+hog hop hot how hub hue hug huh hum hut ice icy imp ink inn ion its ivy jam jar jaw jay jet jig job
+jog jot joy jug key kid kin kit koi lab lad lap law lay led leg let lid lip lit log lot low mad man
+map mat may men met mew mix mom moo mop mow mud mug mum nan nap net new nib nod nor not now nun nut
+oak oar oat odd ode off oil old one ooh orb ore our out owe owl own pad pal pan pat paw pay pea peg
+pen pep pet pie pig pin pip pod pop pot pro pub pug pun pup put rag ram ran rap rat raw ray red rib
+rim rod roe rot row rub rug rum run rye sad sap sat saw say sea see set sew she shy sip sir sis sit
+six ski sky sly sob son sow soy spa spy sub sum sun tab tag tan tap tea ten the tie tin tip toe ton
+too top tot tow toy try tub tug two urn use van vat vet via vim vow wag was wax way web wed wee wet
+who why wig win wit wok won woo wow yak yam yap yay yen yep yes yet yew yip you yum zap zen zip zoo
 
 able aces ache acre acts adds aeon aged ages ahem ahoy aids aims airs airy ajar akin alas ales ally
 aloe also alto amen amid anew anon ants apes apex aqua arch arcs area aria arks arms army arts arty
@@ -44,50 +43,50 @@ gilt girl give glad glee glen glow glue gnus goal goat gods goes gold golf gone 
 gown grab gram gran gray grew grey grid grin grip grit grow gulf gull gums guru gush gust guys haha
 hail hair hale half hall halo halt hand hang hard hare hark harp hats haul have hawk haze hazy head
 heal heap hear heat heed heel heir held helm help hemp hems hens herb herd here hero hers hide high
-hike hill hint hips hire hiss hits hive hoes hogs hold hole holy home hone honk hood hoof hook hoop
-hoot hope hops horn hose host hour howl hubs hues huge hugs hula hull hums hunt hush huts hymn hype
-ibis iced icon idea idle idly idol imps inch inks inky inns into ions iota iris iron isle item jade
-jams jars jaws jays jazz jeep jest jets jigs jive jobs jogs join joke jolt jots joys judo jugs jump
-just kale keel keen keep kelp kept keys kick kids kiln kilt kind king kiss kite kits kiwi knee knew
-knit knot know labs lace lacy lads lady laid lair lake lamb lamp land lane laps lark lass last late
-lava lawn laws lays laze lazy lead leaf lean leap leek left legs lend lens less lets lick lids life
-lift like lilt lily limb lime line link lion lips list live load loaf loam loan loch lock loft logo
-logs lone long look loom loon loop loot lord lore lose lost lots loud love luck lull lure lush lute
-lynx lyre made maid mail main make malt mama mane many maps mare mark mash mask mast mate math mats
-maze mead meal mean meek meet meld melt memo mend menu meow mere mesa mess mews mice mild mile milk
-mill mime mind mine mini mink mint miss mist moat mode mojo mole moms monk mood moon moor moos mops
-more morn moss most moth move mown mows much mugs mule mull mums muse must mute myth naan nail name
-nana nape naps navy near neat neck need neon nerd nest nets news newt next nibs nice nigh nine node
-nods noel none nook noon nope nose nosy note noun nova nuns nuts oaks oars oath oats obey oboe odds
-odes oils okay omen once ones only onto onyx oops ooze opal open opus oral orbs orca ouch ours oval
-oven over owed owes owls owns oxen pace pack pact pads page paid pail pair pale palm pals pane pans
-papa park part pass past path pats pave pawn paws pays peak peal pear peas peat peck peek peel peep
-peer pegs pens perk pets pick pier pies pigs pike pile pine ping pink pins pint pipe pips plan play
-plea plod plop plot plow plug plum plus pods poem poet poke pole polo pomp pond pony pool pops pore
-port pose posh post posy pots pour pray prep prod prom prop pros prow pubs puff pugs pull pulp puma
-pump punk puns punt pups pure purr push puts quay quip quit quiz race raft rags rail rain rake ramp
-rams rang rank raps rapt rare rate rats rave rays read real reap reed reef reel rein rely rent rest
-ribs rice rich ride riff rims rind ring rink riot ripe rise risk rite road roam roar robe rock rode
-rods role roll romp roof rook room root rope rose rosy rove rows rubs ruby rugs rule rune rung runs
-rush rust safe saga sage said sail sake sale salt same sand sane sang sari sash sass save saws says
-seal seam sear seas seat seed seek seem seen seep seer sees self sell send sent sets sewn sews shed
-shin ship shoe shoo shop shot show shut side sift sigh sign silk silo sing sink sips site sits size
-skip skis slam slap sled slid slim slip sloe slow snap snip snow snug soak soap soar sobs sock soda
-sofa soft soil sold sole solo some song sons soon soot sort soul soup sour sown sows span spar spas
-sped spin spot spry spud spun spur stag star stay stem step stew stir stop stow such suds suit sumo
-sums sung sunk suns sure surf swam swan swap sway swim swum tabs taco tact tags tail take tale talk
-tall tame tang tank tape taps tart task taxi teak teal team tear teas teem teen tell tend tens tent
-term tern test text than that thaw thee them then they thin this thou thud thus tick tide tidy tied
-tier ties tile till tilt time tins tint tiny tips toad toes tofu toga toil told toll tome tone tons
-took tool toot tops tore toss tote tots tour town tows toys tram tray tree trek trim trio trip trot
-true tuba tube tubs tuck tuft tugs tuna tune turf turn tusk tutu twig twin type undo unit unto upon
-urge urns used uses vale vane vans vary vase vast vats veer veil vein verb very vest vets vibe view
-vine visa vole volt vote vows wade waft wage wags wait wake walk wall wand wane want ward warm warp
-wary wash wasp wave wavy waxy ways wear webs weds weed week weep weld well wend went were west wham
-what whee when whey whim whiz whoa whom wick wide wife wigs wild will wily wind wine wing wink wins
-wipe wire wise wish wisp with wits woke woks wolf wood woof wool woos word wore work worm worn wove
-wrap wren yaks yams yard yarn yawn yeah year yell yelp yeti yews yoga yolk yore your yoyo yule zany
-zaps zeal zero zest zinc zing zips zone zoom zoos
+hike hill hint hips hire hiss hits hive hogs hold hole holy home hone honk hood hoof hook hoop hoot
+hope hops horn hose host hour howl hubs hues huge hugs hula hull hums hunt hush huts hymn hype ibis
+iced icon idea idle idly idol imps inch inks inky inns into ions iota iris iron isle item jade jams
+jars jaws jays jazz jeep jest jets jigs jive jobs jogs join joke jolt jots joys judo jugs jump just
+kale keel keen keep kelp kept keys kick kids kiln kilt kind king kiss kite kits kiwi knee knew knit
+knot know labs lace lacy lads lady laid lair lake lamb lamp land lane laps lark lass last late lava
+lawn laws lays laze lazy lead leaf lean leap leek left legs lend lens less lets lick lids life lift
+like lilt lily limb lime line link lion lips list live load loaf loam loan loch lock loft logo logs
+lone long look loom loon loop loot lord lore lose lost lots loud love luck lull lure lush lute lynx
+lyre made maid mail main make malt mama mane many maps mare mark mash mask mast mate math mats maze
+mead meal mean meek meet meld melt memo mend menu meow mere mesa mess mews mice mild mile milk mill
+mime mind mine mini mink mint miss mist moat mode mojo mole moms monk mood moon moor moos mops more
+morn moss most moth move mown mows much mugs mule mull mums muse must mute myth naan nail name nana
+nape naps navy near neat neck need neon nerd nest nets news newt next nibs nice nigh nine node nods
+noel none nook noon nope nose nosy note noun nova nuns nuts oaks oars oath oats obey oboe odds odes
+oils okay omen once ones only onto onyx oops ooze opal open opus oral orbs orca ouch ours oval oven
+over owed owes owls owns oxen pace pack pact pads page paid pail pair pale palm pals pane pans papa
+park part pass past path pats pave pawn paws pays peak peal pear peas peat peck peek peel peep peer
+pegs pens perk pets pick pier pies pigs pike pile pine ping pink pins pint pipe pips plan play plea
+plod plop plot plow plug plum plus pods poem poet poke pole polo pomp pond pony pool pops pore port
+pose posh post posy pots pour pray prep prod prom prop pros prow pubs puff pugs pull pulp puma pump
+punk puns punt pups pure purr push puts quay quip quit quiz race raft rags rail rain rake ramp rams
+rang rank raps rapt rare rate rats rave rays read real reap reed reef reel rein rely rent rest ribs
+rice rich ride riff rims rind ring rink riot ripe rise risk rite road roam roar robe rock rode rods
+role roll romp roof rook room root rope rose rosy rove rows rubs ruby rugs rule rune rung runs rush
+rust safe saga sage said sail sake sale salt same sand sane sang sari sash sass save saws says seal
+seam sear seas seat seed seek seem seen seep seer sees self sell send sent sets sewn sews shed shin
+ship shoe shoo shop shot show shut side sift sigh sign silk silo sing sink sips site sits size skip
+skis slam slap sled slid slim slip sloe slow snap snip snow snug soak soap soar sobs sock soda sofa
+soft soil sold sole solo some song sons soon soot sort soul soup sour sown sows span spar spas sped
+spin spot spry spud spun spur stag star stay stem step stew stir stop stow such suds suit sumo sums
+sung sunk suns sure surf swam swan swap sway swim swum tabs taco tact tags tail take tale talk tall
+tame tang tank tape taps tart task taxi teak teal team tear teas teem teen tell tend tens tent term
+tern test text than that thaw thee them then they thin this thou thud thus tick tide tidy tied tier
+ties tile till tilt time tins tint tiny tips toad toes tofu toga toil told toll tome tone tons took
+tool toot tops tore toss tote tots tour town tows toys tram tray tree trek trim trio trip trot true
+tuba tube tubs tuck tuft tugs tuna tune turf turn tusk tutu twig twin type undo unit unto upon urge
+urns used uses vale vane vans vary vase vast vats veer veil vein verb very vest vets vibe view vine
+visa vole volt vote vows wade waft wage wags wait wake walk wall wand wane want ward warm warp wary
+wash wasp wave wavy waxy ways wear webs weds weed week weep weld well wend went were west wham what
+whee when whey whim whiz whoa whom wick wide wife wigs wild will wily wind wine wing wink wins wipe
+wire wise wish wisp with wits woke woks wolf wood woof wool woos word wore work worm worn wove wrap
+wren yaks yams yard yarn yawn yeah year yell yelp yeti yews yoga yolk yore your yoyo yule zany zaps
+zeal zero zest zinc zing zips zone zoom zoos
 
 abide abode about above aches acorn acres actor adapt added adept adieu adobe adopt adore adorn
 adult aeons after again agape agate agave agent agile aglow agree ahead aisle alarm album alder
@@ -162,71 +161,71 @@ messy metal meter metro midst might miles milky mills mimes mimic minds mines mi
 minus mirth mists misty mixed moats mocha model modem modes moles mommy money monks month moods
 moody mooed moons moony moors moose moped moral mossy motel moths motif motor motto mound mount
 mouse mousy mouth moved moves movie mowed mower moxie muddy mules mummy munch mural mused muses
-music myrrh myths nacho nails naive named names nanas nanny nappy naval nears necks needs needy
-neigh nerds nerdy nerve nests never newer newly newts niche niece nifty night nines ninja ninth
-nippy noble nobly nodes noise noisy nomad nooks noons north nosed noses notch noted notes nouns
-novas novel nudge nurse nutty nymph oaken oases oasis oaths obeys oboes ocean ochre oddly offer
-often olden older olive omega omens onion onset oomph oozes opals opens opera orbit orcas order
-organ other otter ought ounce outdo outer ovals ovens owlet owned owner ozone paces packs pacts
-paddy paean pages pails paint pairs palms panda panel panes pansy papas paper parka parks parts
-party pasta paste patch paths patio pause paved paves pawed pawns peace peach peaks peals pearl
-pears pecan pecks pedal peeks peels peeps peers penne penny peony peppy perch perks perky pesto
-petal phase phone photo piano picks piece piers piggy piles pilot pinch pined pines pings pinks
-pinky pints piper pipes pique pitch pivot pixel pixie pizza place plaid plain plait plane plank
-plans plant plate plays plaza plead pleas plods plops plots plows pluck plugs plume plump plums
-plush poems poets point poise pokes polar poles polka ponds pooch pools poppy porch pores ports
-posed poses posse posts pouch pound pours power prank prawn prays preen press price pride prime
-print prism prize promo proms prone proof props prose proud prove prowl prune psalm puffs puffy
-pulls pulse pumas pumps punch punks punts pupil puppy puree purrs purse quack quail quake quart
-quays queen query quest queue quick quiet quill quilt quips quirk quite quota quote racer races
-radar radio rafts rails rains rainy raise rakes rally ramen ramps ranch range ranks rapid rates
-raven raves razor reach reads ready realm reaps rebel reeds reedy reefs reels regal reign reins
-relax relay relic remix renew repay reply reset rests retro reuse revel rhino rhyme rider rides
-ridge riffs right rings rinks rinse ripen risen rises risks rites rival river roads roams roars
-roast robes robin robot rocks rocky rodeo rogue roles rolls romps roofs rooks rooms roomy roost
-roots ropes roses rouge rough round rouse route rover roves rowan rowdy rowed royal ruddy rugby
-ruler rules rumba runes rungs rural rusty sable sagas sages sails saint salad sales salon salsa
-salts salty salve samba sands sandy saris sassy satin sauce saucy sauna saved saves savor savvy
-scale scamp scarf scene scent scone scoop scoot scope score scout seals seams seats sedan sedge
-seeds seeks seems seeps seers seize sells sends sense sepia serve seven sewed shade shady shake
-shall shape share shark sharp shawl sheaf sheds sheen sheep sheer sheet shelf shell shift shine
-shins shiny ships shire shirt shoal shoes shone shook shoot shops shore short shots shout shown
-shows showy shrew shrub shrug shush shyly sides sifts sighs sight signs silks silky silly silos
-since sings sinks siren sites sixty sizes skate skier skies skill skips skirt slate sleds sleek
-sleep sleet slept slice slide slips sloes sloop slope slosh sloth slows slush small smart smash
-smell smile smith smoke smoky snack snail snake snaps sneak sniff snips snoop snore snout snows
-snowy soaks soaps soapy soars sober socks sodas sofas soils solar soles solid solos solve sonar
-songs sonic sonny sorry sorts souls sound soups soupy south sowed space spade spans spare spark
-speak spear speck speed spell spend spent spice spicy spike spill spine spins spire spoke spoof
-spook spool spoon spore sport spots spout spray spree sprig spuds spurs squad squid stack staff
-stage stags stair stamp stand stare stars start stash state stays stead steal steam steed steel
-steep steer stems steps stern stews stick still sting stirs stoat stock stoic stole stomp stone
-stony stood stool stoop stops store stork storm story stout stove stows straw stray strum study
-stuff stump stunt style suave sudsy suede sugar suite suits sunny sunup super surfs surge sushi
-swamp swank swans swaps swarm swash sways swear sweep sweet swell swept swift swims swing swirl
-swish swoon swoop sword swore sworn swung syrup tabby table tacos taffy tails taken takes tales
-talks tally talon tamed tames tango tangy tanks tansy taper tapes tapir tarot tarts tasks taste
-tasty tawny taxis teach teams tears tease teddy teems teens teeny teeth tells tempo tempt tends
-tenor tense tenth tents terms terns tests texts thank thaws their theme there these thick thine
-thing think third thorn those three threw throw thuds thumb thump thyme tiara ticks tidal tides
-tiers tiger tight tiles tilts timer times timid tints tipsy tired titan title toads toast today
-toddy togas toils token tolls tomes tones tonic tools tooth toots topaz topic torch total totem
-totes touch tough tours towel tower towns trace track trade trail train trait trams trays tread
-treat trees treks trend trial tribe trick tried trill trims trios trips troll troop trots trout
-trove truce truck truly trunk trust truth tubas tubes tucks tufts tulip tummy tuned tunes turns
-tusks tutor tutus twang tweak tweed tweet twice twigs twine twins twirl twist types ultra umber
-uncle under undue unify union unite units unity untie until upend upper upset urban urges usher
-usual utter vague vales valid valor value vanes vapor vases vault veers vegan veils veins venue
-verbs verge verse verve vests vibes video views vigil vigor villa vines vinyl viola viper visas
-visit vista vital vivid vixen vocal vogue voice voila voles volts votes vowed vowel wacky waded
-wades wafer wafts wager wages wagon waits waken wakes walks walls waltz wands waned wanes wants
-wards warms warps wasps watch water waved waver waves wears weary weave wedge weeds weedy weeks
-weeps weigh weird welds wells wends whale wharf wheat wheel where which whiff while whims whirl
-whisk white whole whoop whose wicks widen width wield wilds wills winds windy wines wings winks
-wiper wipes wired wires wiser wisps wispy witch witty wives woken woman women wonky woods woody
-wooed woofs woozy words wordy works world worms worry worth would woven wowed wraps wrens write
-wrong wrote yacht yahoo yards yarns yawns yearn years yeast yells yelps yetis yield yodel yokel
-yolks young yours youth yoyos yummy zebra zesty zings zippy zones zooms
+music myrrh myths nacho nails naive named names nanas nanny naval nears necks needs needy neigh
+nerds nerdy nerve nests never newer newly newts niche niece nifty night nines ninja ninth nippy
+noble nobly nodes noise noisy nomad nooks noons north nosed noses notch noted notes nouns novas
+novel nudge nurse nutty nymph oaken oases oasis oaths obeys oboes ocean ochre oddly offer often
+olden older olive omega omens onion onset oomph oozes opals opens opera orbit orcas order organ
+other otter ought ounce outdo outer ovals ovens owlet owned owner ozone paces packs pacts paddy
+paean pages pails paint pairs palms panda panel panes pansy papas paper parka parks parts party
+pasta paste patch paths patio pause paved paves pawed pawns peace peach peaks peals pearl pears
+pecan pecks pedal peeks peels peeps peers penne penny peony peppy perch perks perky pesto petal
+phase phone photo piano picks piece piers piggy piles pilot pinch pined pines pings pinks pinky
+pints piper pipes pique pitch pivot pixel pixie pizza place plaid plain plait plane plank plans
+plant plate plays plaza plead pleas plods plops plots plows pluck plugs plume plump plums plush
+poems poets point poise pokes polar poles polka ponds pooch pools poppy porch pores ports posed
+poses posse posts pouch pound pours power prank prawn prays preen press price pride prime print
+prism prize promo proms prone proof props prose proud prove prowl prune psalm puffs puffy pulls
+pulse pumas pumps punch punks punts pupil puppy puree purrs purse quack quail quake quart quays
+queen query quest queue quick quiet quill quilt quips quirk quite quota quote racer races radar
+radio rafts rails rains rainy raise rakes rally ramen ramps ranch range ranks rapid rates raven
+raves razor reach reads ready realm reaps rebel reeds reedy reefs reels regal reign reins relax
+relay relic remix renew repay reply reset rests retro reuse revel rhino rhyme rider rides ridge
+riffs right rings rinks rinse ripen risen rises risks rites rival river roads roams roars roast
+robes robin robot rocks rocky rodeo rogue roles rolls romps roofs rooks rooms roomy roost roots
+ropes roses rouge rough round rouse route rover roves rowan rowdy rowed royal ruddy rugby ruler
+rules rumba runes rungs rural rusty sable sagas sages sails saint salad sales salon salsa salts
+salty salve samba sands sandy saris sassy satin sauce saucy sauna saved saves savor savvy scale
+scamp scarf scene scent scone scoop scoot scope score scout seals seams seats sedan sedge seeds
+seeks seems seeps seers seize sells sends sense sepia serve seven sewed shade shady shake shall
+shape share shark sharp shawl sheaf sheds sheen sheep sheer sheet shelf shell shift shine shins
+shiny ships shire shirt shoal shoes shone shook shoot shops shore short shots shout shown shows
+showy shrew shrub shrug shush shyly sides sifts sighs sight signs silks silky silly silos since
+sings sinks siren sites sixty sizes skate skier skies skill skips skirt slate sleds sleek sleep
+sleet slept slice slide slips sloes sloop slope slosh sloth slows slush small smart smash smell
+smile smith smoke smoky snack snail snake snaps sneak sniff snips snoop snore snout snows snowy
+soaks soaps soapy soars sober socks sodas sofas soils solar soles solid solos solve sonar songs
+sonic sonny sorry sorts souls sound soups soupy south sowed space spade spans spare spark speak
+spear speck speed spell spend spent spice spicy spike spill spine spins spire spoke spoof spool
+spoon spore sport spots spout spray spree sprig spuds spurs squad squid stack staff stage stags
+stair stamp stand stare stars start stash state stays stead steal steam steed steel steep steer
+stems steps stern stews stick still sting stirs stoat stock stoic stole stomp stone stony stood
+stool stoop stops store stork storm story stout stove stows straw stray strum study stuff stump
+stunt style suave sudsy suede sugar suite suits sunny sunup super surfs surge sushi swamp swank
+swans swaps swarm swash sways swear sweep sweet swell swept swift swims swing swirl swish swoon
+swoop sword swore sworn swung syrup tabby table tacos taffy tails taken takes tales talks tally
+talon tamed tames tango tangy tanks tansy taper tapes tapir tarot tarts tasks taste tasty tawny
+taxis teach teams tears tease teddy teems teens teeny teeth tells tempo tempt tends tenor tense
+tenth tents terms terns tests texts thank thaws their theme there these thick thine thing think
+third thorn those three threw throw thuds thumb thump thyme tiara ticks tidal tides tiers tiger
+tight tiles tilts timer times timid tints tipsy tired titan title toads toast today toddy togas
+toils token tolls tomes tones tonic tools tooth toots topaz topic torch total totem totes touch
+tough tours towel tower towns trace track trade trail train trait trams trays tread treat trees
+treks trend trial tribe trick tried trill trims trios trips troll troop trots trout trove truce
+truck truly trunk trust truth tubas tubes tucks tufts tulip tummy tuned tunes turns tusks tutor
+tutus twang tweak tweed tweet twice twigs twine twins twirl twist types ultra umber uncle under
+undue unify union unite units unity untie until upend upper upset urban urges usher usual utter
+vague vales valid valor value vanes vapor vases vault veers vegan veils veins venue verbs verge
+verse verve vests vibes video views vigil vigor villa vines vinyl viola viper visas visit vista
+vital vivid vixen vocal vogue voice voila voles volts votes vowed vowel wacky waded wades wafer
+wafts wager wages wagon waits waken wakes walks walls waltz wands waned wanes wants wards warms
+warps wasps watch water waved waver waves wears weary weave wedge weeds weedy weeks weeps weigh
+weird welds wells wends whale wharf wheat wheel where which whiff while whims whirl whisk white
+whole whoop whose wicks widen width wield wilds wills winds windy wines wings winks wiper wipes
+wired wires wiser wisps wispy witch witty wives woken woman women wonky woods woody wooed woofs
+woozy words wordy works world worms worry worth would woven wowed wraps wrens write wrong wrote
+yacht yahoo yards yarns yawns yearn years yeast yells yelps yetis yield yodel yokel yolks young
+yours youth yoyos yummy zebra zesty zings zippy zones zooms
 
 abides ablaze aboard abodes abound abroad accent accept accord acorns across acting action active
 actors adapts admire adopts adored adores adorns adrift adults advent advice afloat agents agreed
@@ -347,36 +346,36 @@ slowly smells smiled smiles smiley smooch smooth snacks snails snakes snappy sna
 sniffs snoops snooze snores snouts snowed snugly soared soccer social soften softer softly soiree
 solace solely solemn solves sonata sonnet sooner soothe sorbet sorrel sounds source spaces spades
 sparks speaks spears specks speech speeds speedy spells spends sphere sphinx spices spider spikes
-spills spinet spiral spires spirit splash spoken spokes sponge spoofs spooks spooky spools spoons
-spores sports sporty spotty spouse spouts sprays spread sprees sprigs spring sprint sprite sprout
-spruce squads square squash squeak stable stacks stages stairs stamps stands stanza stares starry
-starts states statue stayed steady steals steams steamy steeds steeps steers steppe stereo sticks
-sticky stings stitch stoats stomps stones stools stoops stores storks storms stormy stoves strand
-straws strays stream street stride string stripe strive stroke stroll strong strums studio stumps
-stunts sturdy styles subtle subway sudden suites suitor sultan summer summit summon sunbow sundae
-sunday sundew sunken sunlit sunned sunray sunset suntan superb supper supple supply surely surfer
-surges swamps swanky swarms swayed swears sweeps sweets sweety swells swerve swifts swings swirls
-switch swivel swoons swoops swoosh swords sylvan symbol tables tailor talent talons tandem tangle
-tapers tapirs tassel tastes tattoo teacup teapot teased teases teepee temple tempts tender tennis
-tenors thanks thatch thawed theirs themes theory things thinks thirty thorns though thread threes
-thrill thrive throne throws thrush thumbs thumps tiaras ticket tickle tigers timber timely timers
-tingle tinker tinkle tinsel tiptoe tissue titans titles toasts toasty toddle toffee tokens tomato
-tongue tonics topics topple totems toucan toward towels towers traces tracks trades trails trains
-traits travel treads treats treaty treble tremor trends trendy tribes tricks tricky trifle trills
-triple trivia trolls troops trophy tropic troupe trowel trucks truest trunks trusts trusty truths
-tulips tumble tundra tunnel turban turkey turned turnip turret turtle tutors tuxedo twangs tweaks
-tweets twelve twenty twines twirls twists unbend unborn uncles undone unfold unfurl unions unique
-unison united unites unlock unpack unreal unsaid unseen unsung untold unveil unwind unwrap upbeat
-upends uphill uphold upland uplift uproar upside uptown upward urchin useful ushers utmost utopia
-utters valley valued values vanish vaults velvet venues verily verses vessel videos viewer villas
-violas violet violin virtue vision visits vistas voices volume vowels voyage waddle wafers waffle
-wagons waited wakens walker wallow walnut walrus wander wanted warble warden warmer warmly warmth
-warren wasabi waters wavers wealth weasel weaver weaves wedded wedges weekly weighs whales whammy
-wheels wheeze whimsy whinny whirls whisks wholly whoops whoosh wicked wicker widely widens wields
-wiggle wiggly wigwam wildly willow window winged winked winner winnow winter wintry wisdom wisely
-wisest wished wishes within wizard wobble wobbly wolves wombat wonder wooded wooden woohoo woolen
-woolly worker worlds worthy wreath writer writes yachts yarrow yawned yearly yearns yellow yields
-yippee yodels yogurt yonder youths zebras zenith zephyr zigzag zinnia zipper zodiac zoomed
+spills spinet spiral spires spirit splash spoken spokes sponge spoofs spooky spools spoons spores
+sports sporty spotty spouse spouts sprays spread sprees sprigs spring sprint sprite sprout spruce
+squads square squash squeak stable stacks stages stairs stamps stands stanza stares starry starts
+states statue stayed steady steals steams steamy steeds steeps steers steppe stereo sticks sticky
+stings stitch stoats stomps stones stools stoops stores storks storms stormy stoves strand straws
+strays stream street stride string stripe strive stroke stroll strong strums studio stumps stunts
+sturdy styles subtle subway sudden suites suitor sultan summer summit summon sunbow sundae sunday
+sundew sunken sunlit sunned sunray sunset suntan superb supper supple supply surely surfer surges
+swamps swanky swarms swayed swears sweeps sweets sweety swells swerve swifts swings swirls switch
+swivel swoons swoops swoosh swords sylvan symbol tables tailor talent talons tandem tangle tapers
+tapirs tassel tastes tattoo teacup teapot teased teases teepee temple tempts tender tennis tenors
+thanks thatch thawed theirs themes theory things thinks thirty thorns though thread threes thrill
+thrive throne throws thrush thumbs thumps tiaras ticket tickle tigers timber timely timers tingle
+tinker tinkle tinsel tiptoe tissue titans titles toasts toasty toddle toffee tokens tomato tongue
+tonics topics topple totems toucan toward towels towers traces tracks trades trails trains traits
+travel treads treats treaty treble tremor trends trendy tribes tricks tricky trifle trills triple
+trivia trolls troops trophy tropic troupe trowel trucks truest trunks trusts trusty truths tulips
+tumble tundra tunnel turban turkey turned turnip turret turtle tutors tuxedo twangs tweaks tweets
+twelve twenty twines twirls twists unbend unborn uncles undone unfold unfurl unions unique unison
+united unites unlock unpack unreal unsaid unseen unsung untold unveil unwind unwrap upbeat upends
+uphill uphold upland uplift uproar upside uptown upward urchin useful ushers utmost utopia utters
+valley valued values vanish vaults velvet venues verily verses vessel videos viewer villas violas
+violet violin virtue vision visits vistas voices volume vowels voyage waddle wafers waffle wagons
+waited wakens walker wallow walnut walrus wander wanted warble warden warmer warmly warmth warren
+wasabi waters wavers wealth weasel weaver weaves wedded wedges weekly weighs whales whammy wheels
+wheeze whimsy whinny whirls whisks wholly whoops whoosh wicked wicker widely widens wields wiggle
+wiggly wigwam wildly willow window winged winked winner winnow winter wintry wisdom wisely wisest
+wished wishes within wizard wobble wobbly wolves wombat wonder wooded wooden woohoo woolen woolly
+worker worlds worthy wreath writer writes yachts yarrow yawned yearly yearns yellow yields yippee
+yodels yogurt yonder youths zebras zenith zephyr zigzag zinnia zipper zodiac zoomed
 
 abalone abounds academy accepts acclaim achieve acrobat actions admiral admired admirer admires
 adoring adorned advance affable airship alchemy almonds alpacas already amazing amiable amulets
