@@ -37,3 +37,14 @@ test "the hints can be left off" {
   expect Drawing.of(Card { design, style: Style {} }).hints.size == 8
   expect Drawing.of(Card { design, style: Style { has_hints: false } }).hints.is_empty()
 }
+
+test "each word is spelled out in the corner that's at the top left when it's read" {
+  design = design_of("il", "li")
+  corner = Point { x: -310, y: -164 }
+  (i, l) = (form("i", "small"), form("l", "small"))
+  (word, partner) = (spacing.set_in_line([i, l]), spacing.set_in_line([l, i]))
+  upright = ink.marks(geometry.shift(word, 16.5), :marker, scale: hint_scale, at: corner)
+  turned = geometry.turn(geometry.shift(partner, 16.5))
+  expect hints(design, :marker)
+    == upright + ink.marks(turned, :marker, scale: hint_scale, at: Point { x: 310, y: 164 })
+}

@@ -1,5 +1,6 @@
 import test_tabs { css, open_tab }
-import ./helpers { listed_strain, readings }
+import ../card/ink
+import ./helpers { listed_strain, paths, readings }
 
 with test_tabs
 
@@ -75,4 +76,13 @@ test "the page admits it when a word has no good partner" {
   expect not tab.has_text(css(".summary"), "Even the best has a tangled pair")
   tab.type("Type a word", "togetherness")
   expect tab.has_text(css(".summary"), "Even the best has a tangled pair")
+}
+
+test "a partner's picture is its own lettering, turned over" {
+  tab = open_tab("/")
+  tab.click("sway")
+  made = Design.of(words.known("home"), words.known("sway")) else panic("same length")
+  marks = ink.marks(drawing.letter_strokes(made), :quill)
+  expect paths(tab, "[aria-label=sway]") == marks.map(mark => mark.path)
+  expect tab.attribute(css("[aria-label=sway] svg > g"), "transform") == "rotate(180)"
 }

@@ -106,3 +106,18 @@ test "someone who wants less motion gets a still card that turns at once" {
   wait(100ms)
   expect pose(tab) == upside_down
 }
+
+test "a second finger neither steals the card nor lets it go" {
+  tab = open_blank_tab()
+  tab.add_touch_screen()
+  tab.visit("/")
+  card = css(".near svg")
+  tab.finger_down(card, 250.0, 100.0)
+  tab.finger_down(card, -250.0, -100.0, finger: 2)
+  tab.finger_up(finger: 2)
+  wait(2s)
+  expect pose(tab) == upright
+  tab.finger_up()
+  wait(2s)
+  expect pose(tab) == upside_down
+}
