@@ -1,5 +1,6 @@
 // A toy for making ambigrams: lettering that reads as another word when it's turned upside down.
 import widgets/toasts
+import widgets/tooltips
 import ./page/bench { Bench }
 import ./page/finish { Finish }
 import ./page/partners { Partners }
@@ -24,5 +25,6 @@ view Page() {
       <Shelf/>
     </div>
     <toasts.ToastList/>
+    <tooltips.Tooltips/>
   </main>
 }

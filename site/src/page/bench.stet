@@ -113,7 +113,7 @@ view WayChoices(number: Int, pair: Pair, chosen: WayIndex, pen: Pen, on.pick: Wa
       <button
         class="plain"
         aria-label="Draw shape {number} in way {way + 1}"
-        title="Way {way + 1}, with a strain of {ways.strain(pair, way)}"
+        data-tip="Way {way + 1}, with a strain of {ways.strain(pair, way)}"
         aria-pressed={way == chosen}
         on.click={on.pick(way)}
       >

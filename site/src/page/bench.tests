@@ -1,4 +1,4 @@
-import test_tabs { css, open_tab }
+import test_tabs { css, open_tab, wait }
 import ../card/drawing { Card, Drawing }
 import ../card/style { Style }
 import ../rules/design { Design }
@@ -81,4 +81,13 @@ test "a perfect match has no slider, until it's drawn in a way that needs one" {
   expect tab.texts(css(".tile:nth-child(1) .perfect")) == ["A perfect match already"]
   tab.click("Draw shape 1 in way 3")
   expect leans(tab) == ["50", "50", "none", "50"]
+}
+
+test "resting on another way tells you its strain" {
+  tab = open_tab("/")
+  tab.hover("Draw shape 4 in way 2")
+  wait(1s)
+  expect tab.is_visible(
+    "Way 2, with a strain of {ways.strain(Pair { upright: :a, turned: :e }, 1)}"
+  )
 }

@@ -44,7 +44,7 @@ view Materials(chosen: Style) {
         <button
           class="plain swatch"
           aria-label="{paper.label} paper"
-          title={paper.label}
+          data-tip={paper.label}
           aria-pressed={paper == chosen.paper}
           style.background-color={paper.color}
           style.color={paper.ink}

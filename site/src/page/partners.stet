@@ -106,7 +106,7 @@ view OwnPartner() {
         spellcheck="false"
       />
       <button>"Try it"</button>
-      <button type="button" title="Pair the word with itself" on.click={try_itself()}>
+      <button type="button" data-tip="Pair the word with itself" on.click={try_itself()}>
         "Itself"
       </button>
     </div>
