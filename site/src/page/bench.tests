@@ -1,5 +1,6 @@
 import test_tabs { css, open_tab, wait }
 import ../card/drawing { Card, Drawing }
+import ../card/ink
 import ../card/style { Style }
 import ../rules/design { Design }
 import ./helpers { leans, listed_strain, paths }
@@ -90,4 +91,32 @@ test "resting on another way tells you its strain" {
   expect tab.is_visible(
     "Way 2, with a strain of {ways.strain(Pair { upright: :a, turned: :e }, 1)}"
   )
+}
+
+fn inked(pair: Pair, tuning: Tuning) -> List<Text> {
+  ink.marks(ways.shape(pair, tuning), :quill).map(mark => mark.path)
+}
+
+test "a tile draws its shape as it's tuned, and each way at its middle" {
+  tab = open_tab("/")
+  tab.click("Draw shape 4 in way 3")
+  tab.type("Lean of shape 4", "30")
+  pair = Pair { upright: :e, turned: :a }
+  expect paths(tab, ".tile:nth-child(4) .side:first-child")
+    == inked(pair, Tuning { way: 2, lean: 30 })
+  for way in 0..3 {
+    choice = ".tile:nth-child(4) .ways button:nth-child({way + 1})"
+    expect paths(tab, choice) == inked(pair, Tuning { way })
+  }
+}
+
+test "a meter is full when its reading is beyond doubt" {
+  tab = open_tab("/")
+  tab.type(css("#own-partner"), "kiwi")
+  tab.click("Try it")
+  tab.type("Lean of shape 3", "0")
+  expect tab.attribute(css(".tile:nth-child(3) .side:first-child .clarity span"), "style")
+    == "width: 100%;"
+  expect tab.attribute(css(".tile:nth-child(3) .side:last-child .clarity span"), "style")
+    == "width: 0%;"
 }

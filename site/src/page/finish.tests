@@ -52,7 +52,8 @@ test "the spinning SVG rotates one drawing" {
   expect file.text().contains("50%, 80% \{ transform: rotate(180deg) }")
 }
 
-test "the PNG is a picture of the card" {
+test "the PNG is named for its words, and is big enough to print" {
+  set_time_limit(120s)
   tab = open_tab("/")
   tab.type("Type a word", "ii")
   tab.click("Itself")

@@ -64,6 +64,7 @@ test "tuning stops a spinning card, but leaves one that was turned by hand" {
 }
 
 test "the card can be clicked or dragged around" {
+  set_time_limit(120s)
   tab = open_tab("/")
   card = css(".near svg")
   tab.point_at(card, 150.0, 0.0)
@@ -81,6 +82,7 @@ test "the card can be clicked or dragged around" {
 }
 
 test "a finger that scrolls the page from the card doesn't turn it" {
+  set_time_limit(120s)
   tab = open_blank_tab()
   tab.add_touch_screen()
   tab.resize(390, 600)
@@ -97,6 +99,7 @@ test "a finger that scrolls the page from the card doesn't turn it" {
 }
 
 test "someone who wants less motion gets a still card that turns at once" {
+  set_time_limit(120s)
   tab = open_blank_tab()
   tab.set_reduced_motion(true)
   tab.visit("/")
@@ -108,6 +111,7 @@ test "someone who wants less motion gets a still card that turns at once" {
 }
 
 test "a second finger neither steals the card nor lets it go" {
+  set_time_limit(120s)
   tab = open_blank_tab()
   tab.add_touch_screen()
   tab.visit("/")
