@@ -92,6 +92,7 @@ ol {
 }
 
 .perfect {
+  margin: 0;
   color: var(--muted-foreground);
   font: italic 0.8125rem / 1.875rem var(--font-heading);
   text-align: center;

@@ -85,6 +85,9 @@ pub fn set_way(position: Size, way: WayIndex) {
   turntable.stop_spinning()
 }
 
-pub fn reset() { @card.design.reset() }
+pub fn reset() {
+  @card.design.reset()
+  turntable.stop_spinning()
+}
 
 pub fn set_style(chosen: Style) { @card.style = chosen }
