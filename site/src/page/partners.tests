@@ -29,6 +29,15 @@ test "partners are listed by their worst pair" {
   expect tab.texts(css(".worst b")) == expected[..24].map(row => "{row.0}")
 }
 
+test "partners that tie on their worst pair and their total are listed alphabetically" {
+  tab = open_tab("/")
+  tab.type("Type a word", "also")
+  (worst, total, _) = expected_ranking("also")[0]
+  expect expected_ranking("also")[..2] == [(worst, total, "grin"), (worst, total, "grip")]
+  expect tab.texts(css(".choice .name"))[..2] == ["grin", "grip"]
+  expect readings(tab) == ["also", "grin"]
+}
+
 test "a partner shows its worst pair, and a bar for each of its own letters" {
   tab = open_tab("/")
   expect tab.texts(css("#worst-away")) == ["worst o/a {listed_strain('o', 'a')}"]

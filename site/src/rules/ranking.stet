@@ -1,6 +1,6 @@
 // Ranks the possible partners of a word by their worst letter pair.
 import ./design { Pair, pair_up }
-import ./words { Letter, Word }
+import ./words { Letter, Word, spell }
 
 // How hard it is for one shape to pass for both of its letters. At 0 it's a perfect match.
 pub type Strain = Int where 0 <= it <= 100
@@ -48,6 +48,11 @@ fn judge(table: StrainTable, word: Word, partner: Word) -> Suggestion {
   Suggestion { partner, strains, worst: strains.max() else panic("a word has letters") }
 }
 
+spec fn is_tie_settled(earlier: Suggestion, later: Suggestion) -> Bool {
+  (total, later_total) = (earlier.strains.sum(), later.strains.sum())
+  total < later_total or (total == later_total and spell(earlier.partner) <= spell(later.partner))
+}
+
 // The other pairs only count when two partners' worst pairs are equally strained.
 pub fn rank(table: StrainTable, word: Word, vocabulary: [Word]) -> List<Suggestion> {
   claim is_permutation(
@@ -57,6 +62,15 @@ pub fn rank(table: StrainTable, word: Word, vocabulary: [Word]) -> List<Suggesti
   claim every suggestion in result { is_judged_fairly(table, word, suggestion) }
   claim every later in 0..result.size {
     every earlier in 0..later { result[earlier].worst <= result[later].worst }
+  }
+
+  // A tie goes to the lower total, and then to the alphabet, however the vocabulary is ordered.
+  claim every later in 0..result.size {
+    every earlier in 0..later {
+      if result[earlier].worst == result[later].worst {
+        is_tie_settled(result[earlier], result[later])
+      }
+    }
   }
 
   // No bad shape hides among good ones. Whichever shape of a suggestion you look at, every later
@@ -74,6 +88,8 @@ pub fn rank(table: StrainTable, word: Word, vocabulary: [Word]) -> List<Suggesti
     if partner.size == word.size { suggestions.push(judge(table, word, partner)) }
   }
 
-  suggestions.sort_by(suggestion => (suggestion.worst, suggestion.strains.sum()))
+  suggestions.sort_by(
+    suggestion => (suggestion.worst, suggestion.strains.sum(), spell(suggestion.partner))
+  )
   suggestions
 }

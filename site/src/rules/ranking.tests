@@ -23,9 +23,10 @@ test "the first letter is judged against the partner's last" {
   expect rank(table, known("ab"), [known("xy")])[0].strains == [10, 20]
 }
 
-test "a tie goes to the lower total, and then to the earlier word" {
-  table = table_with([(:a, :x, 5), (:a, :y, 30)])
-  expect ranked(table, "aa", "yy yx xy") == ["yx 30", "xy 30", "yy 30"]
+test "a tie goes to the lower total, and then to the alphabet" {
+  table = table_with([(:a, :x, 5), (:a, :y, 30), (:a, :b, 30)])
+  vocabulary = each("yy yx xy bb", "bb xy yx yy", "yx bb yy xy")
+  expect ranked(table, "aa", vocabulary) == ["xy 30", "yx 30", "bb 30", "yy 30"]
 }
 
 expect ranked(table_with([]), "abc", "ab abcd").is_empty()

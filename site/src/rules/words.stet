@@ -71,4 +71,9 @@ pub fn known(text: Str) -> Word {
   parse(text) catch _ { panic("a built-in word is invalid") }
 }
 
-pub fn spell(word: [Letter]) -> Text { word.map(letter => letter.name).join("") }
+pub fn spell(word: [Letter]) -> Text {
+  claim result.size == word.size
+  claim every i, letter in word { Int(result[i]) == Int('a') + Int(letter) }
+
+  word.map(letter => letter.name).join("")
+}
