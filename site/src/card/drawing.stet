@@ -1,6 +1,6 @@
 // Lays out a card. Nothing here knows which way up the card is being held, so there's only one
 // drawing, and the turned view has to be a rotation of it.
-import ../rules/design { Design }
+import ../rules/design { Design, Pair }
 import ../rules/words { Word }
 import ../shapes/alphabet
 import ../shapes/geometry { Point, Span, Stroke }
@@ -23,18 +23,39 @@ pub data Card { design: Design, style: Style }
 pub data Drawing { style: Style, lettering: List<Mark>, hints: List<Mark> }
 
 pub fn Drawing.of(card: Card) -> Drawing {
+  claim result.style == card.style
+  claim if letter_strokes(card.design) returns line {
+    identical(result.lettering, ink.marks(line, card.style.pen, scale: scale_for(line)))
+  }
+
   line = letter_strokes(card.design)
-  scale = min(largest_scale, room_for_lettering / Span.of(line).width())
   Drawing {
     style: card.style,
-    lettering: ink.marks(line, card.style.pen, scale: scale),
+    lettering: ink.marks(line, card.style.pen, scale: scale_for(line)),
     hints: if card.style.has_hints { hints(card.design, card.style.pen) } else { [] },
   }
 }
 
+fn scale_for(line: [Stroke]) -> F64 {
+  min(largest_scale, room_for_lettering / Span.of(line).width())
+}
+
 pub fn letter_strokes(design: Design) -> List<Stroke> {
+  claim identical(result, spacing.set_in_line(shapes(design)))
+
+  spacing.set_in_line(shapes(design))
+}
+
+// The first shape is the word's first letter and the partner's last, and each has its own tuning.
+fn shapes(design: Design) -> List<List<Stroke>> {
+  claim result.size == design.word.size
+  claim every i, shape in result {
+    pair = Pair { upright: design.word[i], turned: design.partner[result.size - 1 - i] }
+    identical(shape, ways.shape(pair, design.tunings[i]))
+  }
+
   pairs = design.pairs()
-  spacing.set_in_line(List.filled_by(pairs.size, i => ways.shape(pairs[i], design.tunings[i])))
+  List.filled_by(pairs.size, i => ways.shape(pairs[i], design.tunings[i]))
 }
 
 // Each word goes in the corner that's at the top left when the lettering reads as that word.

@@ -32,6 +32,39 @@ test "any design has finite lettering between the ascender and the descender" (
   }
 }
 
+// Takes the lettering apart again from the left, and finds each shape with its own tuning.
+fn expect_shapes_in_order(design: Design) {
+  var rest = letter_strokes(design), last_middle = -F64.infinity()
+  for position, upright in design.word {
+    turned = design.partner.reversed()[position]
+    wanted = ways.shape(Pair { upright, turned }, design.tunings[position])
+    found = rest[..wanted.size].list()
+    expect look_the_same(geometry.center(found), wanted)
+    expect Span.of(found).middle() > last_middle
+    last_middle = Span.of(found).middle()
+    rest.remove_range(0, wanted.size)
+  }
+
+  expect rest.is_empty()
+}
+
+test "any lettering is its shapes from left to right" (steps: List<(Pair, Tuning)>) {
+  word = Word.of(steps.map(step => step.0.upright)) else return
+  var design = Design.of(word, steps.map(step => step.0.turned)) else panic("same length")
+  for position, step in steps { design.tune(position, step.1) }
+  expect_shapes_in_order(design)
+}
+
+test "lettering of every length is its shapes from left to right" {
+  length = each(words.min_letters..=words.max_letters)
+  var design = design_of("unpredictably".first_bytes(length), "blacksmithery".first_bytes(length))
+  for position in 0..length {
+    design.tune(position, Tuning { way: position % 3, lean: 9 * position })
+  }
+
+  expect_shapes_in_order(design)
+}
+
 test "the hints can be left off" {
   design = design_of("no", "ou")
   expect Drawing.of(Card { design, style: Style {} }).hints.size == 8

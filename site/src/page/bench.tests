@@ -52,6 +52,26 @@ test "the card is drawn with the tuning that the tiles show" {
   expect paths(tab, "#card .lettering") == marks.map(mark => mark.path)
 }
 
+test "on the longest word, each tile's controls tune their own shape and no other" {
+  set_time_limit(120s)
+  tab = open_tab("/")
+  tab.type("Type a word", "birthdaycake")
+  tab.type(css("#own-partner"), "unforgetting")
+  tab.click("Try it")
+  var expected =
+    Design.of(words.known("birthdaycake"), words.known("unforgetting")) else panic("same length")
+  for position in 0..12 {
+    tuning = Tuning { way: 1 + position % 2, lean: 8 * position + 3 }
+    tab.click("Draw shape {position + 1} in way {tuning.way + 1}")
+    tab.type("Lean of shape {position + 1}", "{tuning.lean}")
+    expected.tune(position, tuning)
+    expect leans(tab) == expected.tunings.map(it => "{it.lean}")
+  }
+
+  marks = Drawing.of(Card { design: expected, style: Style {} }).lettering
+  expect paths(tab, "#card .lettering") == marks.map(mark => mark.path)
+}
+
 test "a tile's second view is its first, rotated" {
   tab = open_tab("/")
   (first, second) = (".tile:nth-child(2) .side:first-child", ".tile:nth-child(2) .side:last-child")

@@ -67,7 +67,20 @@ pub fn Stroke.reversed(self) -> Stroke { Stroke { ..self, points: @points.revers
 
 pub fn turn(strokes: [Stroke]) -> List<Stroke> { move_points(strokes, point => point.turned()) }
 
+// Whether `after` is `before`, with every point this far to the right and nothing else changed.
+pub spec fn is_slid(before: [Stroke], after: [Stroke], distance: F64) -> Bool {
+  after.size == before.size and every i, stroke in before {
+    identical(after[i].weight, stroke.weight)
+      and after[i].points.size == stroke.points.size
+      and every j, point in stroke.points {
+        identical(after[i].points[j], Point { x: point.x + distance, y: point.y })
+      }
+  }
+}
+
 pub fn shift(strokes: [Stroke], distance: F64) -> List<Stroke> {
+  claim is_slid(strokes, result, distance)
+
   move_points(strokes, point => Point { ..point, x: point.x + distance })
 }
 
@@ -80,11 +93,38 @@ pub data Span { left: F64, right: F64 }
 
 pub fn Span.of(strokes: [Stroke]) -> Span { Span.between(strokes, -F64.infinity(), F64.infinity()) }
 
+// Proofs about rounding need a limit on the numbers. A whole card is only 700 wide.
+pub spec fn is_in_reach(strokes: [Stroke]) -> Bool {
+  every stroke in strokes {
+    every point in stroke.points { -1e6 <= point.x <= 1e6 }
+  }
+}
+
+spec fn Span.covers(self, points: [Point], top: F64, bottom: F64) -> Bool {
+  every point in points {
+    if top <= point.y <= bottom { @left <= point.x <= @right }
+  }
+}
+
+spec fn Span.fits(self, strokes: [Stroke], top: F64, bottom: F64) -> Bool {
+  -1e6 <= @left
+    and @right <= 1e6
+    and every stroke in strokes { @covers(stroke.points, top, bottom) }
+}
+
 // Looks only between two heights. With no ink there, each side is infinitely far behind the other.
 pub fn Span.between(strokes: [Stroke], top: F64, bottom: F64) -> Span {
+  claim if is_in_reach(strokes) { result.fits(strokes, top, bottom) }
+
   var span = Span { left: F64.infinity(), right: -F64.infinity() }
-  for stroke in strokes {
-    for point in stroke.points {
+  for i, stroke in strokes {
+    invariant if is_in_reach(strokes) { span.fits(strokes[..i], top, bottom) }
+
+    for j, point in stroke.points {
+      invariant if is_in_reach(strokes) {
+        span.fits(strokes[..i], top, bottom) and span.covers(stroke.points[..j], top, bottom)
+      }
+
       if not (top <= point.y <= bottom) { continue }
       span.left = min(span.left, point.x)
       span.right = max(span.right, point.x)
@@ -97,4 +137,8 @@ pub fn Span.between(strokes: [Stroke], top: F64, bottom: F64) -> Span {
 pub fn Span.width(self) -> F64 { @right - @left }
 pub fn Span.middle(self) -> F64 { (@left + @right) / 2.0 }
 
-pub fn center(strokes: [Stroke]) -> List<Stroke> { shift(strokes, -Span.of(strokes).middle()) }
+pub fn center(strokes: [Stroke]) -> List<Stroke> {
+  claim is_slid(strokes, result, -Span.of(strokes).middle())
+
+  shift(strokes, -Span.of(strokes).middle())
+}

@@ -41,3 +41,18 @@ test "the table has each pair's least strained way" {
     }
   }
 }
+
+// The proof that a line runs from left to right only covers shapes like these.
+test "every shape is narrow, and has ink at the height of a small letter" {
+  set_time_limit(120s)
+  lean = each(0, 1, 33, 50, 99, 100)
+  for upright in Letter.all {
+    for turned in Letter.all {
+      for way in 0..ways_per_pair {
+        points = shape(Pair { upright, turned }, Tuning { way, lean }).flat_map(it => it.points)
+        expect points.all(point => point.x.abs() <= 100.0)
+        expect points.any(point => point.y.abs() <= 50.0)
+      }
+    }
+  }
+}
