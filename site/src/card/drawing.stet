@@ -58,6 +58,23 @@ fn shapes(design: Design) -> List<List<Stroke>> {
   List.filled_by(pairs.size, i => ways.shape(pairs[i], design.tunings[i]))
 }
 
+// Turned over, each shape is the one at the other end of the design that has the two words the
+// other way round, if that's drawn the same way and its slider is as far from the other end.
+pub proof fn turns_into_its_partner(design: Design, opposite: Design, position: Size, other: Size) {
+  require opposite.word == design.partner and opposite.partner == design.word
+  require position + other == design.word.size - 1
+  require design.word[position] != design.partner[other]
+  require opposite.tunings[other].way == design.tunings[position].way
+  require opposite.tunings[other].lean == 100 - design.tunings[position].lean
+
+  claim if shapes(design) returns forward and shapes(opposite) returns backward {
+    identical(geometry.turn(forward[position]), backward[other])
+  }
+
+  pair = Pair { upright: design.word[position], turned: design.partner[other] }
+  ways.turns_into_its_opposite(pair, design.tunings[position])
+}
+
 // Each word goes in the corner that's at the top left when the lettering reads as that word.
 fn hints(design: Design, pen: Pen) -> List<Mark> {
   corner = Point { x: 40.0 - width / 2.0, y: 46.0 - height / 2.0 }

@@ -65,7 +65,23 @@ pub fn Stroke.is_dot(self) -> Bool { @length() < 5.0 }
 
 pub fn Stroke.reversed(self) -> Stroke { Stroke { ..self, points: @points.reversed() } }
 
-pub fn turn(strokes: [Stroke]) -> List<Stroke> { move_points(strokes, point => point.turned()) }
+// A half turn puts every point opposite where it was. A mirror would only negate one coordinate.
+pub fn turn(strokes: [Stroke]) -> List<Stroke> {
+  claim result.size == strokes.size
+  claim every i, stroke in strokes {
+    identical(result[i].weight, stroke.weight)
+      and result[i].points.size == stroke.points.size
+      and every j, point in stroke.points {
+        identical(result[i].points[j], Point { x: -point.x, y: -point.y })
+      }
+  }
+
+  move_points(strokes, point => point.turned())
+}
+
+pub proof fn two_turns_change_nothing(strokes: [Stroke]) {
+  claim identical(turn(turn(strokes))[..], strokes)
+}
 
 // Whether `after` is `before`, with every point this far to the right and nothing else changed.
 pub spec fn is_slid(before: [Stroke], after: [Stroke], distance: F64) -> Bool {

@@ -60,3 +60,17 @@ pub fn shape(pair: Pair, tuning: Tuning) -> List<Stroke> {
     geometry.turn(blend(fit, 100 - tuning.lean))
   }
 }
+
+// Turned over, a shape is the very one that the toy draws for its letters the other way round. A
+// letter that's paired with itself is left out, since such a way can have two different forms.
+pub proof fn turns_into_its_opposite(pair: Pair, tuning: Tuning) {
+  require pair.upright != pair.turned
+
+  claim identical(
+    geometry.turn(shape(pair, tuning)),
+    shape(
+      Pair { upright: pair.turned, turned: pair.upright },
+      Tuning { ..tuning, lean: 100 - tuning.lean },
+    ),
+  )
+}
