@@ -8,6 +8,10 @@ const upside_down = "rotate(180) scale(1)"
 
 fn pose(tab: BrowserTab) -> Text { tab.attribute(css("#card"), "transform") else "" }
 
+fn degrees_turned(tab: BrowserTab) -> F64 {
+  pose(tab).cut('(').1?.cut(')').0.to_float() else panic("no angle")
+}
+
 test "turning the card rotates its drawing, and doesn't change a stroke" {
   tab = open_tab("/")
   tab.type("Lean of shape 2", "30")
@@ -23,6 +27,27 @@ test "the turned view has no drawing of its own" {
   expect tab.count(css(".far svg *")) == 1
   expect tab.attribute(css(".far use"), "href") == "#card"
   expect tab.attribute(css(".far use"), "transform") == "rotate(180)"
+}
+
+// Partway through a turn, a mirrored card would lean the other way. `point_at` fails unless it hits
+// the card, so this finds where the corners really are, whatever the style sheets have done.
+test "neither view is a mirror image" {
+  set_time_limit(120s)
+  tab = open_tab("/")
+  tab.click("Turn it over")
+  wait(150ms)
+  expect 35.0 < degrees_turned(tab) < 70.0
+  (sin, cos) = (degrees_turned(tab).to_radians().sin(), degrees_turned(tab).to_radians().cos())
+  for (frame, card) in [(css(".near svg"), css("#card")), (css(".far svg"), css(".far use"))] {
+    (outer, inner) = (tab.bounding_box(frame), tab.bounding_box(card))
+    middle_x = outer.x + outer.width / 2.0 - inner.x
+    middle_y = outer.y + outer.height / 2.0 - inner.y
+    scale = outer.width / 740.0 * room_to_turn / (700.0 * sin + 420.0 * cos)
+    for (x, y) in [(330.0, 190.0), (330.0, -190.0), (-330.0, 190.0), (-330.0, -190.0)] {
+      (across, down) = (x * cos - y * sin, x * sin + y * cos)
+      tab.point_at(card, middle_x + scale * across, middle_y + scale * down)
+    }
+  }
 }
 
 test "two quick turns bring the card back upright" {
@@ -71,8 +96,7 @@ test "the card can be clicked or dragged around" {
   tab.pointer_down()
   tab.point_at(card, 150.0, 150.0)
   wait(3s)
-  degrees = pose(tab).cut('(').1?.cut(')').0.to_float() else panic("no angle")
-  expect degrees.is_near(45.0, 1.0)
+  expect degrees_turned(tab).is_near(45.0, 1.0)
   tab.pointer_up()
   wait(2s)
   expect pose(tab) == upside_down
