@@ -1,0 +1,155 @@
+import codec
+import test_tabs { BrowserTab, becomes_true, open_tab, wait }
+import ../card/code
+import ../card/style { Pen }
+import ../shapes/geometry { Point }
+import ./png { Picture }
+
+with test_tabs
+
+// A slow, plain model of what a card looks like. Distances are negative inside a line or a shape.
+
+// The points along a mark's path, the radius of its pen, and a box around all of its ink.
+data Trail { points: List<Point>, radius: F64, low: Point, high: Point }
+
+fn Trail.of(mark: Mark) -> Trail {
+  numbers =
+    mark.path[1..].replace("Q", " ").words().list().map(it => it.to_float() else panic("a number"))
+  knots = List.filled_by(numbers.size / 2, i => Point { x: numbers[2 * i], y: numbers[2 * i + 1] })
+  var points = [knots[0]].list()
+  for i in 1..knots.size by 2 {
+    for share in [0.25, 0.5, 0.75, 1.0] {
+      points.push(
+        knots[i - 1].toward(knots[i], share).toward(knots[i].toward(knots[i + 1], share), share)
+      )
+    }
+  }
+
+  radius = mark.width / 2.0
+  var low = knots[0], high = knots[0]
+  for knot in knots {
+    low = Point { x: min(low.x, knot.x - radius - 2.0), y: min(low.y, knot.y - radius - 2.0) }
+    high = Point { x: max(high.x, knot.x + radius + 2.0), y: max(high.y, knot.y + radius + 2.0) }
+  }
+
+  Trail { points, radius, low, high }
+}
+
+fn distance_to_ink(trails: [Trail], at: Point) -> F64 {
+  var least = F64.infinity()
+  for trail in trails {
+    if not (trail.low.x < at.x < trail.high.x and trail.low.y < at.y < trail.high.y) { continue }
+    for i in 1..trail.points.size {
+      least =
+        min(least, distance_to_segment(trail.points[i - 1], trail.points[i], at) - trail.radius)
+    }
+  }
+
+  least
+}
+
+fn distance_to_segment(from: Point, to: Point, at: Point) -> F64 {
+  along = (at.x - from.x) * (to.x - from.x) + (at.y - from.y) * (to.y - from.y)
+  from.toward(to, (along / max(from.distance_squared(to), 1e-9)).clamp(0.0, 1.0)).distance(at)
+}
+
+// The paper is 700 by 420, and its corners have a radius of 22.
+fn distance_to_paper(at: Point) -> F64 {
+  (x, y) = (at.x.abs() - 328.0, at.y.abs() - 188.0)
+  max(x, 0.0).hypot(max(y, 0.0)) + min(max(x, y), 0.0) - 22.0
+}
+
+// The nib is held at -35°, and the marks are stretched across it.
+fn under_the_nib(at: Point, pen: Pen) -> Point {
+  (sin, cos) = (35.0.to_radians().sin(), 35.0.to_radians().cos())
+  Point { x: at.x * cos - at.y * sin, y: (at.x * sin + at.y * cos) / pen.flatness }
+}
+
+// `edge` is so near the edge of something that a pixel there may be a mixture.
+type Part = lettering | hint | border | paper | outside | edge
+
+fn part_at(at: Point, lettering: [Trail], hints: [Trail], pen: Pen) -> Part {
+  blur = 0.3 + 0.25 / pen.flatness
+  for (part, distance, margin) in [
+    (Part.lettering, distance_to_ink(lettering, under_the_nib(at, pen)), blur),
+    (Part.hint, distance_to_ink(hints, under_the_nib(at, pen)), blur),
+    (Part.border, (distance_to_paper(at) + 14.0).abs() - 0.5, 0.25),
+    (Part.paper, distance_to_paper(at), 0.4),
+  ] {
+    if distance < -margin { return part }
+    if distance < margin { return :edge }
+  }
+
+  :outside
+}
+
+// Where the soft edge of one stroke crosses another, the canvas rounds the ink down a level or two.
+fn is_ink(found: Str, ink: Str) -> Bool {
+  (a, b) =
+    (codec.from_hex(found[1..]) else panic("hex"), codec.from_hex(ink[1..]) else panic("hex"))
+  a[3] == 255 and [0, 1, 2].all(channel => 0 <= Int(b[channel]) - Int(a[channel]) <= 2)
+}
+
+// Compares one pixel in every 25, and returns how many of each part it found.
+fn expect_picture_of(card: Card, picture: Picture) -> Map<Part, Int> {
+  drawn = Drawing.of(card)
+  (lettering, hints) = (drawn.lettering.map(Trail.of), drawn.hints.map(Trail.of))
+  paper = card.style.paper
+  var counts = Map<Part, Int>(), wrong = List<Text>()
+  for row in 0..1260 {
+    // Each row starts at its own offset, so that a thin line can't fall between the columns.
+    for column in 7 * row % 25..2100 by 25 {
+      at = Point { x: (F64(column) + 0.5) / 3.0 - 350.0, y: (F64(row) + 0.5) / 3.0 - 210.0 }
+      part = part_at(at, lettering, hints, card.style.pen)
+      counts.get_or_insert(part, 0) += 1
+      found = picture.color_at(column, row)
+      is_right = match part {
+        :lettering => is_ink(found, paper.ink)
+        :hint => is_ink(found, paper.trim)
+        :border => found == "{paper.trim}ff"
+        :paper => found == "{paper.color}ff"
+        :outside => found == "#00000000"
+        :edge => true
+      }
+
+      if not is_right { wrong.push("{part} at ({column}, {row}) is {found}") }
+    }
+  }
+
+  expect wrong[..min(wrong.size, 5)] == []
+  counts
+}
+
+fn save(tab: BrowserTab) -> Picture {
+  earlier = tab.downloads().size
+  tab.click("Save PNG")
+  expect becomes_true(10s, () => tab.downloads().size > earlier)
+  png.read(tab.downloads()[earlier].body)
+}
+
+fn card_for(text: Str) -> Card { code.read(text) else panic("the code is valid") }
+
+test "the PNG is a picture of the card, with every pen" {
+  set_time_limit(120s)
+  text = each(
+    "home-away-quill-cream-hints-0.50-2.20-0.50-1.85",
+    "ji-fy-brush-midnight-bare-1.70-0.35",
+    "birthdaycake-unforgetting-marker-poppy-hints-0.0-1.9-2.18-0.27-1.36-2.45-0.54-1.63-2.72-0.81-1.90-2.100",
+  )
+  card = card_for(text)
+  counts = expect_picture_of(card, save(open_tab("/?card={text}")))
+  for part in [Part.lettering, :border, :paper, :outside] { expect (counts.get(part) else 0) > 100 }
+  expect ((counts.get(:hint) else 0) > 10) == card.style.has_hints
+  expect (counts.get(:edge) else 0) < 5000
+}
+
+test "a second PNG has the latest changes, and is upright though the card is turned over" {
+  set_time_limit(120s)
+  tab = open_tab("/")
+  _ = save(tab)
+  tab.type("Lean of shape 2", "100")
+  tab.click("Moss paper")
+  tab.click("Turn it over")
+  wait(2s)
+  _ = expect_picture_of(card_for("home-away-quill-moss-hints-0.50-0.100-0.50-0.50"), save(tab))
+}
