@@ -1,0 +1,180 @@
+#!/usr/bin/env python3
+"""Checks what the built site really shows, style sheets and all, which a page test can't see.
+
+Each view of the card is compared with the saved PNG, whose own pixels are checked by
+site/src/page/downloads.tests. A view has to match it the right way up, and no other way.
+"""
+
+import base64
+import functools
+import http.server
+import math
+import os
+import signal
+import sys
+import tempfile
+import threading
+from pathlib import Path
+
+sys.dont_write_bytecode = True
+import chromium
+from chromium import Tab
+
+UPRIGHT, TURNED = (1, 1), (-1, -1)
+POSES = {UPRIGHT: "upright", TURNED: "turned", (-1, 1): "mirrored", (1, -1): "flipped"}
+COMPARE = Path(__file__).with_name("compare.js").read_text()
+
+
+def as_address(kind, contents):
+    return f"data:{kind};base64,{base64.b64encode(contents).decode()}"
+
+
+class Judge:
+    def __init__(self, browser):
+        self.tab, self.failures = Tab(browser, "about:blank"), 0
+
+    def expect(self, name, tab, selector, size, reference, zoom, pose):
+        """Looks at the middle of an element, where `reference` should be, `zoom` times its size."""
+        box = tab.box(selector)
+        x, y = box["x"] + box["width"] / 2, box["y"] + box["height"] / 2
+
+        # Chromium only clips at whole pixels.
+        left, top = math.ceil(x - size[0] / 2), math.ceil(y - size[1] / 2)
+        width, height = int(size[0]) - 1, int(size[1]) - 1
+
+        # Both pictures are at least the reference's size, so that a thin line has its full color.
+        scale = math.ceil(1 / zoom)
+        shot = tab.screenshot(x=left, y=top, width=width, height=height, scale=scale)
+        placing = [scale * (x - left), scale * (y - top)], scale * zoom, scale // 2 + 2
+
+        wrong = {each: self.tab.run(COMPARE, shot, reference, *placing, each) for each in POSES}
+        is_right = [each for each in POSES if wrong[each] == 0] == [pose]
+        self.failures += not is_right
+        counts = ", ".join(f"{wrong[each]} if {POSES[each]}" for each in POSES)
+        print(f"{'ok' if is_right else 'FAILED'}: {name} is {POSES[pose]}. Wrong pixels: {counts}")
+
+    def expect_card(self, name, tab, selector, png, pose):
+        """Looks at the card in an <svg>, short of its rounded corners."""
+        view_width = tab.run("s => document.querySelector(s).viewBox.baseVal.width", selector)
+        unit = tab.box(selector)["width"] / view_width
+        self.expect(name, tab, selector, (688 * unit, 408 * unit), png, unit / 3, pose)
+
+    def expect_specimen(self, name, tab, selector, pose):
+        """Compares an <svg> with its own strokes, drawn upright and with no style sheet."""
+        markup = tab.run(
+            """s => {
+                const svg = document.querySelector(s), box = svg.getBoundingClientRect()
+                return `<svg xmlns="http://www.w3.org/2000/svg"
+                    viewBox="${svg.getAttribute("viewBox")}" stroke="${getComputedStyle(svg).color}"
+                    width="${Math.round(4 * box.width)}" height="${Math.round(4 * box.height)}">
+                    ${svg.firstElementChild.innerHTML}</svg>`
+            }""",
+            selector,
+        )
+        box, reference = tab.box(selector), as_address("image/svg+xml", markup.encode())
+        self.expect(name, tab, selector, (box["width"], box["height"]), reference, 1 / 4, pose)
+
+
+def save(tab, button, file):
+    file.unlink(missing_ok=True)
+    tab.click(button)
+    chromium.wait_for(file.name, lambda: file.exists() and file.stat().st_size > 0)
+    return file
+
+
+def wait_for_rest(tab, degrees):
+    """The card swings past its goal before it settles, so one frame there isn't enough."""
+    stays = """async pose => {
+        for (let frame = 0; frame < 5; frame++) {
+            await new Promise(requestAnimationFrame)
+            if (document.querySelector("#card").getAttribute("transform") != pose) return false
+        }
+        return true
+    }"""
+    chromium.wait_for("the card to rest", lambda: tab.run(stays, f"rotate({degrees}) scale(1)"))
+
+
+def check_page(judge, tab, downloads):
+    # Tuning stops the card from spinning.
+    tab.wait_for("#card")
+    tab.click("Draw shape 2 in way 2")
+    wait_for_rest(tab, 0)
+    png = as_address("image/png", save(tab, "Save PNG", downloads / "home-away.png").read_bytes())
+
+    judge.expect_card("the card", tab, ".near svg", png, UPRIGHT)
+    judge.expect_card("the turned view", tab, ".far svg", png, TURNED)
+    if tab.box(".preview")["width"] > 0:
+        judge.expect_card("the preview", tab, ".preview", png, UPRIGHT)
+    tile = ".tile:nth-child(4) .side"
+    judge.expect_specimen("a tile's first view", tab, f"{tile}:first-child svg", UPRIGHT)
+    judge.expect_specimen("a tile's second view", tab, f"{tile}:last-child svg", TURNED)
+    judge.expect_specimen("a partner's picture", tab, "[aria-label=sway] svg", TURNED)
+
+    tab.click("Turn it over")
+    wait_for_rest(tab, 180)
+    judge.expect_card("after a turn, the card", tab, ".near svg", png, TURNED)
+    judge.expect_card("after a turn, the turned view", tab, ".far svg", png, UPRIGHT)
+    return png
+
+
+def check_shelf(judge, tab, png):
+    tab.click("Keep on shelf")
+    tab.wait_for(".picture svg")
+    judge.expect_card("a kept card", tab, ".picture svg", png, UPRIGHT)
+    box = tab.box(".picture svg")
+    tab.call("Input.dispatchMouseEvent", type="mouseMoved", x=box["x"] + 20, y=box["y"] + 20)
+    tab.wait_for(".picture:hover")
+    tab.run("() => document.querySelector('.picture svg').getAnimations().forEach(a => a.finish())")
+    judge.expect_card("under the pointer, a kept card", tab, ".picture svg", png, TURNED)
+
+
+def check_files(judge, tab, downloads, png):
+    still = save(tab, "Save SVG", downloads / "home-away.svg")
+    spinning = save(tab, "Save spinning SVG", downloads / "home-away-spinning.svg")
+
+    viewer = Tab(tab.browser, still.as_uri())
+    viewer.wait_for("path")
+    judge.expect_card("the SVG", viewer, "svg", png, UPRIGHT)
+
+    viewer = Tab(tab.browser, spinning.as_uri())
+    viewer.wait_for("path")
+    for seconds, pose in [(1, UPRIGHT), (4, TURNED), (7, UPRIGHT)]:
+        stop_at = "ms => document.getAnimations().forEach(a => { a.pause(); a.currentTime = ms })"
+        viewer.run(stop_at, 1000 * seconds)
+        judge.expect_card(f"after {seconds} s, the spinning SVG", viewer, "svg", png, pose)
+
+
+class QuietHandler(http.server.SimpleHTTPRequestHandler):
+    def log_message(self, *_):
+        pass
+
+
+def main():
+    signal.signal(signal.SIGALRM, lambda *_: sys.exit("This took too long."))
+    signal.alarm(240)
+    handler = functools.partial(QuietHandler, directory=os.environ["SITE"])
+    server = http.server.ThreadingHTTPServer(("127.0.0.1", 0), handler)
+    home = f"http://127.0.0.1:{server.server_port}/"
+
+    with tempfile.TemporaryDirectory(ignore_cleanup_errors=True) as folder:
+        with chromium.start(Path(folder, "profile")) as browser:
+            threading.Thread(target=server.serve_forever, daemon=True).start()
+            downloads = Path(folder)
+            browser.call("Browser.setDownloadBehavior", behavior="allow", downloadPath=folder)
+            judge = Judge(browser)
+
+            print("On a desk:")
+            tab = Tab(browser, home)
+            png = check_page(judge, tab, downloads)
+            check_shelf(judge, tab, png)
+            check_files(judge, tab, downloads, png)
+
+            print("On a phone, in dark mode:")
+            link = "?card=home-away-brush-midnight-hints-0.50-0.30-0.50-0.65"
+            tab = Tab(browser, home + link, width=390, height=2400, scheme="dark")
+            check_page(judge, tab, downloads)
+
+    return 1 if judge.failures else 0
+
+
+sys.exit(main())
