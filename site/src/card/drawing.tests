@@ -65,6 +65,12 @@ test "lettering of every length is its shapes from left to right" {
   expect_shapes_in_order(design)
 }
 
+test "long lettering is shrunk to four fifths of the card, and short lettering isn't blown up" {
+  long = letter_strokes(design_of("birthdaycake", "unforgetting"))
+  expect (scale_for(long) * Span.of(long).width()).is_near(560.0, 0.001)
+  expect scale_for(letter_strokes(design_of("no", "on"))) == 1.3
+}
+
 test "the hints can be left off" {
   design = design_of("no", "ou")
   expect Drawing.of(Card { design, style: Style {} }).hints.size == 8
