@@ -30,14 +30,26 @@ six letters work best, and many long ones have no good partner.
 | Rule | Proved | Only tested |
 |-|-|-|
 | Both words have the same length. | No design can hold words of different lengths, and any two words of one length make a design. | The messages that refuse a partner or a damaged link. |
-| The first letter pairs with the partner's last. | A design's pairs spell the word from one end, and the partner from the other. | Drawing each pair as a shape, and setting the shapes in that order. |
-| Suggestions are ranked by their worst letter pair. | The ranking has exactly the given words that are the right length, each with the table's strain for every pair. None comes before another whose worst pair is less strained. | Loading the vocabulary, working out the table of strains, and showing the list. Ties go to the lower total strain, and then alphabetically. |
-| The turned view is the very same drawing rotated. | Nothing. | The view is an SVG `<use>` of the card, rotated by 180°, and turning the card changes no stroke. |
+| The first letter pairs with the partner's last. | A design's pairs spell the word from one end, and the partner from the other. The card's lettering is inked from those pairs' shapes and nothing else, in that order, each with its own tuning and moved only sideways. At the height of a small letter, each shape is set to the right of all those before it. | That a pair's shape looks like its two letters. That shapes have ink at that height, and coordinates small enough for the proof of their spacing. Scaling and inking the strokes, and showing them. |
+| Suggestions are ranked by their worst letter pair. | The ranking has exactly the given words that are the right length, each with the table's strain for every pair. None comes before another whose worst pair is less strained. Ties go to the lower total strain, and then alphabetically, whatever order the vocabulary is in. | Loading the vocabulary, working out the table of strains, and showing the list. |
+| The turned view is the very same drawing rotated. | The half turn that the toy uses to fit and judge shapes is a rotation, and not a mirror image. Turned that way, a shape for two different letters is exactly the shape for those letters the other way round, with its slider reversed. Nothing is proved about what the browser shows. | The view is an SVG `<use>` of the card, and turning the card changes no stroke. In screenshots, it's the saved PNG rotated by 180°. |
 | Tuning a shape changes nothing else in the design. | It leaves both words and the other shapes' settings as they were. | That each control tunes its own shape. |
 
-Tests also check that the ends of a slider give the two letters themselves, that a saved SVG has
-the strokes that are on the page, and that a link or the shelf brings back the same card. A test
-checks the PNG's name and size, and its picture has only been checked by eye.
+The proofs are about calls that finish. That drawing a card never panics is only tested, as are
+reading a typed word and the words in the card's corners.
+
+Tests also check that the ends of a slider give the two letters themselves, and that a link or the
+shelf brings back the same card. Pictures are checked in two steps, on a few cards:
+
+- **The PNG's pixels** are compared with a plain model of the card, for each pen.
+- **Screenshots of the built site** are compared with that PNG by test/screens.py, which needs
+  Python 3.10 or later. It looks at both views and the preview, on a desk and on a phone, and at the
+  shelf and both saved SVGs. It also sees that a tile and a partner's picture face the right way.
+
+To run every check:
+
+    stet prove --thorough
+    stet test --thorough --scripts    # without --scripts, this leaves out the screenshots
 
 ## How the lettering is made
 
@@ -48,7 +60,7 @@ ways up, to see how doubtful each reading is and what it might be mistaken for.
 
 | In site/src | What it has |
 |-|-|
-| rules/ | Words, designs, the vocabulary and the ranking. All of the claims are here |
+| rules/ | Words, designs, the vocabulary and the ranking |
 | shapes/ | The stroke letters, and the code that matches, blends and reads them |
 | card/ | Spacing, pens, the card's layout and motion, its SVG file and its link |
 | page/ | The page's state and views |
