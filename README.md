@@ -43,8 +43,9 @@ shelf brings back the same card. Pictures are checked in two steps, on a few car
 
 - **The PNG's pixels** are compared with a plain model of the card, for each pen.
 - **Screenshots of the built site** are compared with that PNG by test/screens.py, which needs
-  Python 3.10 or later. It looks at both views and the preview, on a desk and on a phone, and at the
-  shelf and both saved SVGs. It also sees that a tile and a partner's picture face the right way.
+  Python 3.10 or later. It looks at both views, on a desk and on a phone, and at the phone's
+  preview, the shelf and both saved SVGs. It also sees that a tile and a partner's picture face the
+  right way.
 
 To run every check:
 
