@@ -97,6 +97,14 @@ test "tuning survives a look at another partner or word, until it's reset" {
   expect leans(tab) == ["none", "50", "none", "50"] and paths(tab, "#card .lettering") == untuned
 }
 
+test "a reset can be taken back" {
+  tab = open_tab("/")
+  tab.type("Lean of shape 2", "15")
+  tab.click("Reset shapes")
+  tab.click("Earlier tuning")
+  expect leans(tab) == ["none", "15", "none", "50"]
+}
+
 test "a perfect match has no slider, until it's drawn in a way that needs one" {
   tab = open_tab("/")
   expect tab.texts(css(".tile:nth-child(1) .perfect")) == ["A perfect match already"]

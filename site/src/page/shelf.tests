@@ -73,3 +73,17 @@ test "a damaged card on the shelf doesn't hide the others" {
   tab.store(:local, "shelf", `{"codes":["nonsense","no-on-quill-cream-hints-0.50-0.50"]}`)
   expect names(tab) == ["no / on"]
 }
+
+test "opening a kept card doesn't lose the tuning that's been done since it was kept" {
+  goes_elsewhere_first = each(false, true)
+  tab = open_tab("/")
+  tab.click("Keep on shelf")
+  tab.type("Lean of shape 2", "10")
+  tab.click("Draw shape 4 in way 3")
+  tuned = paths(tab, "#card .lettering")
+  if goes_elsewhere_first { tab.type("Type a word", "sumo") }
+  tab.click("Open home / away")
+  expect leans(tab) == ["none", "50", "none", "50"]
+  tab.click("Earlier tuning")
+  expect leans(tab) == ["none", "10", "none", "50"] and paths(tab, "#card .lettering") == tuned
+}
