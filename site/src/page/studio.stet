@@ -4,21 +4,20 @@ import ../card/code
 import ../card/drawing { Card, Drawing }
 import ../card/style { Style }
 import ../rules/design { Design, Lean, Tuning, WayIndex }
+import ../rules/drafts { Drafts }
 import ../rules/ranking { Suggestion }
 import ../rules/vocabulary
 import ../rules/words { Word, WordError }
 import ../shapes/ways
 import ./turntable
 
-pub var card = linked_card() else Card { design: pair("home", "away"), style: Style {} }
+var work = Drafts(linked_card()?.design else pair("home", "away"))
+var card_style = linked_card()?.style else Style {}
+pub live card = Card { design: @work.current, style: @card_style }
 
 // What's in the word's field. While that isn't a word, the card keeps the last one that was.
 pub var typed = words.spell(@card.design.word)
 pub live typing_problem = problem_with(@typed)
-
-// The designs that have been left for others, with the latest last. Going back to one brings back
-// its tuning, so trying another word or partner never costs any work.
-var drafts: List<Design> = []
 
 pub live word = @card.design.word
 pub live partner = @card.design.partner
@@ -44,8 +43,7 @@ pub fn type_word(text: Str) {
   @typed = text
   new_word = words.parse(text) catch _ { return }
   if new_word == @word { return }
-  new_partner =
-    @drafts.last_where(draft => draft.word == new_word)?.partner else suggest(new_word)[0].partner
+  new_partner = @work.last_partner(new_word) else suggest(new_word)[0].partner
   _ = take_up(new_word, new_partner)
 }
 
@@ -54,40 +52,31 @@ pub fn try_partner(new_partner: Word) -> Bool { take_up(copy @word, new_partner)
 
 fn take_up(new_word: Word, new_partner: Word) -> Bool {
   fresh = Design.of(new_word, new_partner) else return false
-  set_aside()
-  @card.design = @drafts.last_where(draft => have_same_words(draft, fresh)) else fresh
+  @work.return_to(fresh)
   turntable.set_upright()
   true
 }
 
 pub fn open(other: Card) {
-  set_aside()
-  @card = other
+  @work.switch_to(other.design)
+  @card_style = other.style
   @typed = words.spell(other.design.word)
   turntable.set_upright()
 }
 
-fn set_aside() {
-  current = copy @card.design
-  @drafts.retain(draft => not have_same_words(draft, current))
-  @drafts.push(current)
-}
-
-fn have_same_words(a: Design, b: Design) -> Bool { a.word == b.word and a.partner == b.partner }
-
 pub fn set_lean(position: Size, lean: Lean) {
-  @card.design.tune(position, Tuning { ..@card.design.tunings[position], lean })
+  @work.tune(position, Tuning { ..@work.current.tunings[position], lean })
   turntable.stop_spinning()
 }
 
 pub fn set_way(position: Size, way: WayIndex) {
-  @card.design.tune(position, Tuning { ..@card.design.tunings[position], way })
+  @work.tune(position, Tuning { ..@work.current.tunings[position], way })
   turntable.stop_spinning()
 }
 
 pub fn reset() {
-  @card.design.reset()
+  @work.reset()
   turntable.stop_spinning()
 }
 
-pub fn set_style(chosen: Style) { @card.style = chosen }
+pub fn set_style(chosen: Style) { @card_style = chosen }
