@@ -16,6 +16,8 @@ It's written in Stet, whose pages are experimental. It has only been tried in Ch
 3. **Tune each shape.** Slide it toward either letter, or pick one of its three ways of being drawn.
    The meters under a shape follow its slider. Its strain doesn't, since that's judged at the middle.
    Tuning is remembered while you try other words and partners, until the page is reloaded.
+   If a reset or a card from the shelf replaces it, "Earlier tuning" brings it back. With several
+   for the same two words, each press shows the next.
 4. **Finish and save.** Choose a pen and paper. Save a PNG, an SVG or an SVG that spins, copy a link,
    or keep the card on a shelf in your browser. The address always holds the current card.
 
@@ -34,6 +36,7 @@ six letters work best, and many long ones have no good partner.
 | Suggestions are ranked by their worst letter pair. | The ranking has exactly the given words that are the right length, each with the table's strain for every pair. None comes before another whose worst pair is less strained. Ties go to the lower total strain, and then alphabetically, whatever order the vocabulary is in. | Loading the vocabulary, working out the table of strains, and showing the list. |
 | The turned view is the very same drawing rotated. | The half turn that the toy uses to fit and judge shapes is a rotation, and not a mirror image. Turned that way, a shape for two different letters is exactly the shape for those letters the other way round, with its slider reversed. Nothing is proved about what the browser shows. | The view is an SVG `<use>` of the card, and turning the card changes no stroke. In screenshots, it's the saved PNG rotated by 180°. |
 | Tuning a shape changes nothing else in the design. | It leaves both words and the other shapes' settings as they were. | That each control tunes its own shape. |
+| Until a reload, no tuning is lost by leaving it. | Changing the words, opening a card, resetting and going to an earlier tuning all keep every design that was there before. | That a word or partner comes back as it was left, and that "Earlier tuning" reaches each of the others. |
 
 The proofs are about calls that finish. That drawing a card never panics is only tested, as are
 reading a typed word and the words in the card's corners.
@@ -61,7 +64,7 @@ ways up, to see how doubtful each reading is and what it might be mistaken for.
 
 | In site/src | What it has |
 |-|-|
-| rules/ | Words, designs, the vocabulary and the ranking |
+| rules/ | Words, designs, their drafts, the vocabulary and the ranking |
 | shapes/ | The stroke letters, and the code that matches, blends and reads them |
 | card/ | Spacing, pens, the card's layout and motion, its SVG file and its link |
 | page/ | The page's state and views |
@@ -80,4 +83,5 @@ The page uses the starter's look, icons, toasts and tooltips. It leaves out thes
 - **extra/data_table,** since the partners are a list of buttons whose order is a rule, and mustn't
   be sorted another way.
 - **widgets/combobox,** since the partners stay on show, and aren't found by typing.
-- **extra/undo,** since going back to a word or a partner already brings back its tuning.
+- **extra/undo,** since tuning is kept for each pair of words, and not as one history. Going back to
+  one card's tuning shouldn't undo the work on the others.

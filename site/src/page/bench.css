@@ -12,7 +12,8 @@ header p {
   font-size: 0.8125rem;
 }
 
-header button {
+.buttons {
+  display: flex;
   margin-inline-start: auto;
 }
 

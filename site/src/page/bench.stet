@@ -19,9 +19,18 @@ pub view Bench() {
     <header>
       <h2 id="bench-title"><span class="step" aria-hidden="true">"3"</span>"Tune each shape"</h2>
       <p>"Slide it toward the letter that needs help, or draw it another way."</p>
-      <button class="ghost small" disabled={not @current.is_tuned()} on.click={studio.reset()}>
-        "Reset shapes"
-      </button>
+      <div class="buttons">
+        <button
+          class="ghost small"
+          disabled={not studio.has_earlier_tuning}
+          on.click={studio.bring_back_tuning()}
+        >
+          "Earlier tuning"
+        </button>
+        <button class="ghost small" disabled={not @current.is_tuned()} on.click={studio.reset()}>
+          "Reset shapes"
+        </button>
+      </div>
     </header>
     <ol>
       for position, pair in @current.pairs() key position {

@@ -100,6 +100,7 @@ test "tuning survives a look at another partner or word, until it's reset" {
 test "a reset can be taken back" {
   tab = open_tab("/")
   tab.type("Lean of shape 2", "15")
+  expect tab.is_disabled("Earlier tuning")
   tab.click("Reset shapes")
   tab.click("Earlier tuning")
   expect leans(tab) == ["none", "15", "none", "50"]

@@ -22,6 +22,7 @@ pub live typing_problem = problem_with(@typed)
 pub live word = @card.design.word
 pub live partner = @card.design.partner
 pub live suggestions = suggest(@word)
+pub live has_earlier_tuning = @work.has_earlier_tuning()
 pub live drawing = Drawing.of(@card)
 
 fn linked_card() -> Card? { code.read(try router.query("card")) }
@@ -76,6 +77,11 @@ pub fn set_way(position: Size, way: WayIndex) {
 
 pub fn reset() {
   @work.reset()
+  turntable.stop_spinning()
+}
+
+pub fn bring_back_tuning() {
+  @work.bring_back_tuning()
   turntable.stop_spinning()
 }
 

@@ -30,8 +30,8 @@ pub fn Drafts.switch_to(edit self, next: Design) {
   claim @current == next and @holds_all_of(old self)
 
   left = replace(edit @current, next)
-  @earlier.retain(draft => not have_same_words(draft, left))
   @earlier.push(left)
+  @earlier.retain(draft => draft != next)
 }
 
 // Goes to the words of `fresh`, as they were last tuned.
@@ -47,7 +47,31 @@ pub fn Drafts.reset(edit self) {
   claim @current.word == old @current.word and @current.partner == old @current.partner
   claim not @current.is_tuned() and @holds_all_of(old self)
 
-  @current.reset()
+  var untuned = copy @current
+  untuned.reset()
+  @switch_to(untuned)
+}
+
+fn is_other_tuning(draft: Design, current: Design) -> Bool {
+  have_same_words(draft, current) and draft.is_tuned() and draft != current
+}
+
+// Whether a reset or a kept card has displaced some tuning of the current words.
+pub fn Drafts.has_earlier_tuning(self) -> Bool {
+  @earlier.any(draft => is_other_tuning(draft, @current))
+}
+
+// Goes to the latest such tuning. The one that's left waits behind all the others, so that repeated
+// calls visit each in turn.
+pub fn Drafts.bring_back_tuning(edit self) {
+  claim @current.word == old @current.word and @current.partner == old @current.partner
+  claim (@current != old @current) == old @has_earlier_tuning()
+  claim @holds_all_of(old self)
+
+  position = @earlier.find_last_where(draft => is_other_tuning(draft, @current)) else return
+  found = @earlier.remove(position)
+  left = replace(edit @current, found)
+  @earlier.insert(0, left)
 }
 
 // The partner that a word had when it was last left.
