@@ -73,6 +73,15 @@ test "the card spins, resting at each reading, until it's stopped" {
   expect pose(tab) == upside_down
 }
 
+test "the card doesn't whirl when someone comes back from another tab" {
+  tab = open_tab("/")
+  tab.hide()
+  wait(10m)
+  tab.show()
+  wait(100ms)
+  expect degrees_turned(tab) < 45.0
+}
+
 test "tuning stops a spinning card, but leaves one that was turned by hand" {
   tab = open_tab("/")
   wait(5s)
