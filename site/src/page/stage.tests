@@ -82,6 +82,30 @@ test "the card doesn't whirl when someone comes back from another tab" {
   expect degrees_turned(tab) < 45.0
 }
 
+// One half turn peaks at about 50 degrees in a tenth of a second, and two at once at twice that.
+test "however it's been held up, the card goes on spinning half a turn at a time" {
+  set_time_limit(120s)
+  head_start = each(0s, 2.7s, 4s)
+  delay = each(1s, 6s, 1m)
+  is_hidden = each(true, false)
+  tab = open_tab("/")
+  wait(head_start)
+  if is_hidden { tab.hide() } else { tab.set_frame_rate(1) }
+  wait(delay)
+  if is_hidden { tab.show() } else { tab.set_frame_rate(60) }
+
+  var total = 0.0
+  for _ in 0..60 {
+    before = degrees_turned(tab)
+    wait(100ms)
+    step = (degrees_turned(tab) - before + 180.0).floor_mod(360.0) - 180.0
+    expect step.abs() < 70.0
+    total += step
+  }
+
+  expect total > 175.0
+}
+
 test "tuning stops a spinning card, but leaves one that was turned by hand" {
   tab = open_tab("/")
   wait(5s)
