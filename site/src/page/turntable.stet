@@ -19,7 +19,9 @@ task keep_spinning {
 
   loop {
     await sleep(2.6s)
-    @motion.turn_over()
+
+    // Timers run on when frames don't, as in a hidden tab, and the turns mustn't pile up.
+    if @motion.is_at_rest() { @motion.turn_over() }
   }
 }
 
