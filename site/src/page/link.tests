@@ -33,3 +33,12 @@ test "a link whose words differ in length is refused" {
   expect readings(tab) == ["home", "away"]
   expect tab.is_visible("That link was damaged, so here's another card instead.")
 }
+
+test "a link that has lost its last character is refused" {
+  tab = open_tab("/")
+  tab.type("Type a word", "hello")
+  wait(1s)
+  link = tab.address()
+  friend = open_tab("/?{link.first_bytes(link.size - 1).cut('?').1 else ""}", browser: "friend")
+  expect friend.is_visible("That link was damaged, so here's another card instead.")
+}
