@@ -7,11 +7,24 @@ test "a code spells out its card" {
   expect card.style == Style { pen: :brush, paper: :moss, has_hints: false }
 }
 
-test "any card reads back from its code" (word: Word, tunings: List<Tuning>, chosen: Style) {
+fn card_from(word: Word, tunings: [Tuning], chosen: Style) -> Card {
   var made = Design.of(word, word.reversed()) else panic("same letters")
   for position in 0..min(word.size, tunings.size) { made.tune(position, tunings[position]) }
-  card = Card { design: made, style: chosen }
+  Card { design: made, style: chosen }
+}
+
+test "any card reads back from its code" (word: Word, tunings: List<Tuning>, chosen: Style) {
+  card = card_from(word, tunings, chosen)
   expect read(write(card)) == card
+}
+
+test "a code that's cut short anywhere is refused" (
+  word: Word,
+  tunings: List<Tuning>,
+  chosen: Style,
+) {
+  whole = write(card_from(word, tunings, chosen))
+  for size in 0..whole.size { expect read(whole.first_bytes(size)) is none }
 }
 
 test "a damaged code is refused" {
