@@ -1,7 +1,8 @@
 import ../rules/words { Word }
 
-test "a code spells out its card" {
-  card = read("no-on-brush-moss-bare-0.50-2.35") else panic("the code is valid")
+test "a code spells out its card, in today's order or the older one" {
+  text = each("no-on-0.50-2.35-brush-moss-bare", "no-on-brush-moss-bare-0.50-2.35")
+  card = read(text) else panic("the code is valid")
   expect spell(card.design.word) == "no" and spell(card.design.partner) == "on"
   expect card.design.tunings == [Tuning { way: 0, lean: 50 }, Tuning { way: 2, lean: 35 }]
   expect card.style == Style { pen: :brush, paper: :moss, has_hints: false }
@@ -40,6 +41,14 @@ test "a damaged code is refused" {
     "no-on-quill-cream-hints-0.50-3.50",
     "no-on-quill-cream-hints-0.50-0.101",
     "no-on-quill-cream-hints-0.50-0.",
+    "no-on-quill-cream-hints",
+    "no-one-0.50-0.50-quill-cream-hints",
+    "no-on-0.50-quill-cream-hints",
+    "no-on-0.50-0.50-0.50-quill-cream-hints",
+    "no-on-0.50-3.50-quill-cream-hints",
+    "no-on-0.50-0.101-quill-cream-hints",
+    "no-on-0.50-0.50-crayon-cream-hints",
+    "no-on-0.50-quill-cream-hints-0.50",
   ] {
     expect read(text) is none
   }

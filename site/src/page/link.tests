@@ -10,7 +10,7 @@ test "a copied link opens the very same card, even straight after a change" {
   tab.type("Lean of shape 3", "12")
   tab.click("Copy link")
   copied = tab.copied() else panic("nothing was copied")
-  query = "?card=hello-alley-quill-moss-hints-0.50-0.50-0.12-0.50-0.50"
+  query = "?card=hello-alley-0.50-0.50-0.12-0.50-0.50-quill-moss-hints"
   expect copied.starts_with("http") and copied.ends_with("/{query}")
 
   friend = open_tab("/{query}", browser: "friend")

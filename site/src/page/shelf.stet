@@ -13,26 +13,31 @@ import ./studio
 data Kept { codes: List<Text> = [] }
 Kept is Json
 
-live kept = storage.slot("shelf", Kept {}, shows_notice: false)
-live has_this_card = not @kept.has_failed and @kept.value.codes.has(code.write(studio.card))
+// One card can have two codes, since older ones are in another order.
+fn Kept.has(self, card: Card) -> Bool { @codes.any(card_code => code.read(card_code) == card) }
 
-fn put(card_code: Text, position: Size) {
+live kept = storage.slot("shelf", Kept {}, shows_notice: false)
+live has_this_card = not @kept.has_failed and @kept.value.has(studio.card)
+
+fn put(card: Card, position: Size) {
   @kept.change(it => {
     // Another tab may have kept the same card, or shortened the list, in the meantime.
-    if not it.codes.has(card_code) { it.codes.insert(min(position, it.codes.size), card_code) }
+    if not it.has(card) {
+      it.codes.insert(min(position, it.codes.size), code.write(card))
+    }
   })
 }
 
-action remove(card_code: Text, name: Text) {
+action remove(card_code: Text, card: Card, name: Text) {
   overlap if running
 
   position = @kept.value.codes.find(card_code) else return
   @kept.change(it => it.codes.retain(other => other != card_code))
-  if await toasts.show_with_button("Removed {name}.", "Undo") { put(card_code, position) }
+  if await toasts.show_with_button("Removed {name}.", "Undo") { put(card, position) }
 }
 
 pub view KeepButton() {
-  <button aria-disabled={@has_this_card} on.click={put(code.write(studio.card), 0)}>
+  <button aria-disabled={@has_this_card} on.click={put(studio.card, 0)}>
     if @has_this_card {
       <Icon name={icons.check}/>
       "On your shelf"
@@ -58,7 +63,7 @@ pub view Shelf() {
       for card_code in @kept.value.codes {
         card = code.read(card_code) else continue
         name = "{spell(card.design.word)} / {spell(card.design.partner)}"
-        <KeptCard card={card} name={name} on.remove={remove(card_code, name)}/>
+        <KeptCard card={card} name={name} on.remove={remove(card_code, card, name)}/>
       }
     </ul>
   </section>

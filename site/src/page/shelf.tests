@@ -87,3 +87,13 @@ test "opening a kept card doesn't lose the tuning that's been done since it was 
   tab.click("Earlier tuning")
   expect leans(tab) == ["none", "10", "none", "50"] and paths(tab, "#card .lettering") == tuned
 }
+
+test "a card that was kept under its older code isn't kept twice, and can be removed and put back" {
+  tab = open_tab("/")
+  tab.store(:local, "shelf", `{"codes":["home-away-quill-cream-hints-0.50-0.50-0.50-0.50"]}`)
+  expect tab.is_visible("On your shelf")
+  tab.click("Remove home / away")
+  expect names(tab).is_empty()
+  tab.click("Undo")
+  expect names(tab) == ["home / away"] and tab.is_visible("On your shelf")
+}
