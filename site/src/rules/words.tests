@@ -2,6 +2,11 @@ expect parse("home") == [:h, :o, :m, :e]
 expect spell(parse("  HoMe ")) == "home"
 expect spell(parse("Zoë")) == "zoe"
 expect spell(parse("ÉLOÏSE")) == "eloise"
+expect spell(parse("Zoe\u{308}")) == "zoe"
+expect spell(parse("Miloš")) == "milos"
+expect spell(parse("Michał")) == "michal"
+expect spell(parse("love\u{a0}")) == "love"
+expect spell(parse("\u{202a}Anna\u{202c}")) == "anna"
 expect spell(parse("hi")) == "hi"
 expect spell(parse("congratulate")) == "congratulate"
 
