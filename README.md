@@ -10,7 +10,8 @@ It's written in Stet, whose pages are experimental. It has only been tried in Ch
 
 ## Using it
 
-1. **Type a word** of 2 to 12 letters. Case is ignored, and common accents are dropped.
+1. **Type a word** of 2 to 12 letters. Case is ignored, and common accents are dropped. Other
+   letters, such as ß and æ, are refused.
 2. **Try a partner** from about 9,400 words, or type your own, or pair the word with itself. Each
    pair of letters has a strain, from 0 for a perfect match to 100.
 3. **Tune each shape.** Slide it toward either letter, or pick one of its three ways of being drawn.

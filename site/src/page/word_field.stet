@@ -35,7 +35,7 @@ pub fn explain(problem: WordError) -> Text {
   match problem {
     :too_short => "Type at least {min_letters} letters."
     :too_long => "A card has room for {max_letters} letters at most."
-    :not_a_letter(' ') => "Use just one word, with no spaces."
+    :not_a_letter(character) if character.is_space() => "Use just one word, with no spaces."
     :not_a_letter(character) => "The pen can't draw “{character}”. Use the letters A to Z."
   }
 }

@@ -1,4 +1,5 @@
 // Letters and words, and how to read them from what someone has typed.
+import unicode
 
 pub const min_letters = 2
 
@@ -37,27 +38,27 @@ pub type Word = List<Letter> where min_letters <= it.size <= max_letters
 pub type WordError = too_short | too_long | not_a_letter(Char)
 
 // Names are common on cards, so an accented letter stands for its plain one.
-const accented: List<(Letter, Text)> = [
-  (:a, "àáâãäåÀÁÂÃÄÅ"),
-  (:c, "çÇ"),
-  (:e, "èéêëÈÉÊË"),
-  (:i, "ìíîïÌÍÎÏ"),
-  (:n, "ñÑ"),
-  (:o, "òóôõöøÒÓÔÕÖØ"),
-  (:u, "ùúûüÙÚÛÜ"),
-  (:y, "ýÿÝŸ"),
-]
-
 fn letter_for(character: Char) -> Letter? {
-  text = "{character}"
-  if Letter.from_name(text.lower_ascii()) is some(letter) { return letter }
-  (try accented.first_where(((_, spellings)) => spellings.contains(text))).0
+  // Unicode takes most accents apart from their letters, but not these.
+  match character {
+    'đ' | 'Đ' => :d
+    'ı' => :i
+    'ł' | 'Ł' => :l
+    'ø' | 'Ø' => :o
+    else => Letter.from_name(unicode.nfd("{character}").first_bytes(1).lower_ascii())
+  }
+}
+
+// Pasted text can have invisible characters, and accents that follow their letters.
+fn is_ignored(character: Char) -> Bool {
+  unicode.is_default_ignorable(character) or unicode.mark_category(character) is not none
 }
 
 // Ignores case, and any spaces around the word.
 pub fn parse(text: Str) -> Word {
   var letters = List<Letter>()
-  for character in text.trim().chars {
+  for character in unicode.trim_where(text, it => it.is_space() or is_ignored(it)).chars {
+    if is_ignored(character) { continue }
     letters.push(letter_for(character) else fail WordError.not_a_letter(character))
   }
 
