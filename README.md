@@ -8,6 +8,19 @@ lettering that hovers between the two. "home" turns over into "away", and "hello
 
 It's written in Stet, whose pages are experimental. It has only been tried in Chromium.
 
+## Open questions
+
+The spec is silent on these, so they're for the owner to decide.
+
+- **Should tuning outlast a reload?** Today only the current card and the shelf do. The other drafts
+  could be stored too.
+- **Must a sent or kept card always look the same?** It names each way by its rank, so a change to
+  the alphabet can redraw it. Naming the two forms would steady it, at the price of longer links.
+- **Should a card be saved while the word field shows a mistake?** Today it can be. It has the last
+  word that was typed on the way, such as "congratulati" for "congratulations".
+- **Should a word that's paired with itself look the same both ways up?** Today its middle letter
+  may not, as with the g of "magic".
+
 ## Using it
 
 1. **Type a word** of 2 to 12 letters. Case is ignored, and common accents are dropped. Other
@@ -20,7 +33,9 @@ It's written in Stet, whose pages are experimental. It has only been tried in Ch
    If a reset or a card from the shelf replaces it, "Earlier tuning" brings it back. With several
    for the same two words, each press shows the next.
 4. **Finish and save.** Choose a pen and paper. Save a PNG, an SVG or an SVG that spins, copy a link,
-   or keep the card on a shelf in your browser. The address always holds the current card.
+   or keep the card on a shelf in your browser. The address follows the card, a third of a second
+   behind. A link that has been cut short is refused, unless it's of the older kind that ends in a
+   number, and has lost only part of that number.
 
 Click the card to turn it over, or drag it around. It spins until you change its words or shapes,
 unless your device asks for less motion.
@@ -37,7 +52,7 @@ six letters work best, and many long ones have no good partner.
 | Suggestions are ranked by their worst letter pair. | The ranking has exactly the given words that are the right length, each with the table's strain for every pair. None comes before another whose worst pair is less strained. Ties go to the lower total strain, and then alphabetically, whatever order the vocabulary is in. | Loading the vocabulary, working out the table of strains, and showing the list. |
 | The turned view is the very same drawing rotated. | The half turn that the toy uses to fit and judge shapes is a rotation, and not a mirror image. Turned that way, a shape for two different letters is exactly the shape for those letters the other way round, with its slider reversed. Nothing is proved about what the browser shows. | The view is an SVG `<use>` of the card, and turning the card changes no stroke. In screenshots, it's the saved PNG rotated by 180°. |
 | Tuning a shape changes nothing else in the design. | It leaves both words and the other shapes' settings as they were. | That each control tunes its own shape. |
-| Until a reload, no tuning is lost by leaving it. | Changing the words, opening a card, resetting and going to an earlier tuning all keep every design that was there before. | That a word or partner comes back as it was left, and that "Earlier tuning" reaches each of the others. |
+| Until a reload, no tuning is lost by leaving it. | Changing the words, opening a card, resetting and going to an earlier tuning all keep every design that was there before. | That the page's controls go through those steps, that a word or partner comes back as it was left, and that "Earlier tuning" reaches each of the others. |
 
 The proofs are about calls that finish. That drawing a card never panics is only tested, as are
 reading a typed word and the words in the card's corners.
@@ -70,10 +85,10 @@ ways up, to see how doubtful each reading is and what it might be mistaken for.
 | card/ | Spacing, pens, the card's layout and motion, its SVG file and its link |
 | page/ | The page's state and views |
 
-Trying every form against every other is too slow to do at each visit, so the best three ways for
-each pair are listed in shapes/ways.txt. After changing the alphabet or the judging, run the line
-below. A test fails until you do. Links and kept cards name a way by its rank, so they may then be
-drawn differently.
+Trying every form against every other is too slow to do at each visit, so three ways for each pair,
+picked from its twelve closest fits, are listed in shapes/ways.txt. After changing the alphabet or
+the judging, run the line below. A test fails until you do. Links and kept cards may then be drawn
+differently.
 
     stet run scripts/find_ways.stet > site/src/shapes/ways.txt
 
