@@ -21,6 +21,10 @@ fn have_same_words(a: Design, b: Design) -> Bool { a.word == b.word and a.partne
 pub fn Drafts.tune(edit self, position: Size, tuning: Tuning) {
   require position < @current.tunings.size
   claim @earlier == old @earlier
+  claim @current.word == old @current.word and @current.partner == old @current.partner
+  claim every i, now in @current.tunings {
+    now == if i == position { tuning } else { old @current.tunings[i] }
+  }
 
   @current.tune(position, tuning)
 }
