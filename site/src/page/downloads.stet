@@ -6,24 +6,28 @@ import ../card/ink { Mark }
 import ../card/style { nib_angle }
 import ../card/svg_file
 import ../rules/words { spell }
+import ./studio
 
 // This is enough to print the card seven inches wide at 300 dots to the inch.
 const png_scale = 3.0
 
 fn base_name(card: Card) -> Text { "{spell(card.design.word)}-{spell(card.design.partner)}" }
 
-pub fn save_svg(card: Card) {
+pub fn save_svg() {
+  card = studio.card_to_save() else return
   Files.download(File([svg_file.still(card)], "{base_name(card)}.svg", type: "image/svg+xml"))
 }
 
-pub fn save_spinning_svg(card: Card) {
+pub fn save_spinning_svg() {
+  card = studio.card_to_save() else return
   name = "{base_name(card)}-spinning.svg"
   Files.download(File([svg_file.spinning(card)], name, type: "image/svg+xml"))
 }
 
-pub action save_png(card: Card) {
+pub action save_png() {
   skip if running
 
+  card = studio.card_to_save() else return
   canvas = OffscreenCanvas(width * png_scale, height * png_scale)
   paint(canvas.get_context("2d") else panic("a new canvas has a 2D context"), Drawing.of(card))
   picture = await canvas.convert_to_blob(type: "image/png") catch _ {

@@ -47,8 +47,4 @@
   .preview {
     display: block;
   }
-
-  .actions button {
-    flex: auto;
-  }
 }

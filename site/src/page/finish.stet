@@ -3,6 +3,7 @@ import icons { Icon }
 import ../card/style { Paper, Pen, Style }
 import ./downloads
 import ./link
+import ./save_button { SaveButton, SaveProblem }
 import ./shelf { KeepButton }
 import ./studio
 
@@ -13,15 +14,18 @@ pub view Finish() {
       // On a phone, the card itself has been scrolled out of sight by now.
       <svg class="preview" viewBox="-370 -250 740 500" aria-hidden="true"><use href="#card"/></svg>
       <Materials chosen={studio.card.style}/>
-      <div class="actions">
-        <button class="primary" on.click={downloads.save_png(studio.card)}>
-          <Icon name={icons.download}/>
-          "Save PNG"
-        </button>
-        <button on.click={downloads.save_svg(studio.card)}>"Save SVG"</button>
-        <button on.click={downloads.save_spinning_svg(studio.card)}>"Save spinning SVG"</button>
-        <button on.click={link.copy_link()}><Icon name={icons.link}/>"Copy link"</button>
-        <KeepButton/>
+      <div>
+        <SaveProblem/>
+        <div class="actions">
+          <SaveButton class="primary" on.click={downloads.save_png()}>
+            <Icon name={icons.download}/>
+            "Save PNG"
+          </SaveButton>
+          <SaveButton on.click={downloads.save_svg()}>"Save SVG"</SaveButton>
+          <SaveButton on.click={downloads.save_spinning_svg()}>"Save spinning SVG"</SaveButton>
+          <SaveButton on.click={link.copy_link()}><Icon name={icons.link}/>"Copy link"</SaveButton>
+          <KeepButton/>
+        </div>
       </div>
     </div>
   </section>

@@ -26,6 +26,7 @@ task report_damaged_link {
 pub action copy_link() {
   skip if running
 
+  if studio.card_to_save() is none { return }
   update_address()
   if await Clipboard.write(window.location.href) {
     toasts.show("Copied a link to this card.", kind: :success)

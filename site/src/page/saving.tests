@@ -1,13 +1,145 @@
 // Nothing is saved, copied or kept while the word's field shows a mistake.
-import test_tabs { BrowserTab, css, open_tab }
+import test_tabs { BrowserTab, becomes_true, css, open_tab, role, wait }
+import ./helpers { leans, paths, readings }
 
 with test_tabs
 
-test "a word that's too long doesn't give a file for its first twelve letters" {
+const buttons: List<Text> = [
+  "Save PNG", "Save SVG", "Save spinning SVG", "Copy link", "Keep on shelf",
+]
+
+fn note(tab: BrowserTab) -> Text { tab.texts(css("#save-problem")).join("") }
+fn file_names(tab: BrowserTab) -> List<Text> { tab.downloads().map(file => file.name) }
+
+// Tries each button with the mouse and the keyboard.
+fn expect_to_do_nothing(tab: BrowserTab, labels: [Text]) {
+  shelf = tab.stored(:local, "shelf")
+  tab.set_clipboard("as it was")
+  for button in labels {
+    expect tab.is_disabled(button)
+    tab.click(button)
+    tab.press_in(button, "enter")
+    tab.press_in(button, "space")
+  }
+
+  wait(1s)
+  expect file_names(tab).is_empty() and tab.copied() == "as it was"
+  expect tab.stored(:local, "shelf") == shelf
+}
+
+test "a word that's too long doesn't give a card for its first twelve letters" {
   tab = open_tab("/")
   tab.type("Type a word", "congratulations")
-  tab.press_in("Save SVG", "enter")
-  expect tab.downloads().map(file => file.name).is_empty()
+  expect_to_do_nothing(tab, buttons)
+  expect tab.count(css(".shelf li")) == 0
+
+  tab.type("Type a word", "home")
+  expect note(tab) == "" and buttons.all(button => tab.is_enabled(button))
+  tab.click("Save SVG")
+  expect file_names(tab) == ["home-away.svg"]
+}
+
+test "a note says what's wrong and which word the card has, to a screen reader too" {
+  (typed, reason) = each(
+    ("", "Type at least 2 letters. The card still says “home”."),
+    ("x", "Type at least 2 letters. The card still says “home”."),
+    ("thank you", "Use just one word, with no spaces. The card still says “thank”."),
+    ("no1", "The pen can't draw “1”. Use the letters A to Z. The card still says “no”."),
+    (
+      "congratulations",
+      "A card has room for 12 letters at most. The card still says “congratulati”.",
+    ),
+  )
+
+  tab = open_tab("/")
+  tab.type("Type a word", typed)
+  expect note(tab) == "To save, fix the word in step 1. {reason}"
+  expect tab.texts(role(:status)).has(note(tab))
+  for button in buttons {
+    expect tab.attribute(button, "aria-describedby") == "save-problem"
+  }
+
+  expect_to_do_nothing(tab, buttons)
+}
+
+test "on a phone, the note and the buttons fit the screen together" {
+  set_time_limit(120s)
+  tab = open_tab("/")
+  tab.resize(390, 660)
+  tab.type("Type a word", "congratulations")
+  (text, actions) = (tab.bounding_box(css("#save-problem")), tab.bounding_box(css(".actions")))
+  expect text.height > 0.0 and text.y + text.height <= actions.y
+  expect actions.y + actions.height - text.y < 330.0
+  expect not tab.overflows_horizontally(css("html"))
+}
+
+test "tuning from before a mistake and during it is in the link afterward" {
+  tab = open_tab("/")
+  tab.type("Lean of shape 2", "20")
+  tab.press_in("Type a word", "!")
+  expect_to_do_nothing(tab, buttons)
+  tab.type("Lean of shape 4", "70")
+  tab.press_in("Type a word", "backspace")
+  tab.click("Copy link")
+  query = "?card=home-away-0.50-0.20-0.50-0.70-quill-cream-hints"
+  expect (tab.copied() else "").ends_with(query)
+
+  friend = open_tab("/{query}", browser: "friend")
+  expect readings(friend) == ["home", "away"] and leans(friend) == ["none", "20", "none", "70"]
+}
+
+test "no mistake costs the partner or the tuning, even if it passes through other words" {
+  tab = open_tab("/")
+  tab.click("sway")
+  tab.type("Lean of shape 2", "20")
+  tab.click("Draw shape 4 in way 3")
+  lettering = paths(tab, "#card .lettering")
+  tab.type("Type a word", each("", "h", "home!", "ho me", "homelessnesses", "thank you"))
+  tab.type("Type a word", "home")
+  expect readings(tab) == ["home", "sway"] and paths(tab, "#card .lettering") == lettering
+}
+
+test "during a mistake the card can be turned, tuned and restyled, and the address follows it" {
+  tab = open_tab("/")
+  tab.type("Type a word", "home!")
+  tab.type("Lean of shape 4", "70")
+  tab.click("Moss paper")
+  tab.click("Turn it over")
+  wait(2s)
+  expect readings(tab) == ["away", "home"]
+  expect tab.attribute(css("#card .paper"), "fill") == "#1f4537"
+  expect tab.address().ends_with("?card=home-away-0.50-0.50-0.50-0.70-quill-moss-hints")
+}
+
+test "opening a kept card fills an empty field, and the card can be saved again" {
+  set_time_limit(120s)
+  tab = open_tab("/")
+  tab.click("Keep on shelf")
+  tab.type("Type a word", "")
+  expect_to_do_nothing(tab, buttons[..4])
+  tab.click("Open home / away")
+  expect tab.value("Type a word") == "home" and note(tab) == ""
+  tab.click("Save PNG")
+  expect becomes_true(10s, () => file_names(tab) == ["home-away.png"])
+}
+
+test "a refused partner blocks nothing" {
+  tab = open_tab("/")
+  tab.type("Or a partner of your own, such as a name", "olivia")
+  tab.click("Try it")
+  expect tab.is_visible("“olivia” has 6 letters, and a partner for “home” needs 4.")
+  expect note(tab) == ""
+  tab.click("Save SVG")
+  expect file_names(tab) == ["home-away.svg"]
+}
+
+test "a mistake doesn't stop a removed card from being put back" {
+  tab = open_tab("/")
+  tab.click("Keep on shelf")
+  tab.type("Type a word", "no1")
+  tab.click("Remove home / away")
+  tab.click("Undo")
+  expect tab.texts(css(".shelf .name")) == ["home / away"]
 }
 
 // What might be put in the field, and the word that it asks for, if it's a word at all.
@@ -24,33 +156,18 @@ table Entry    | typed: Str      | word: Str? {
   not_a_letter | "home!"         | none
 }
 
-type Step = enter(Entry) | example | open_kept | try_itself | refused_partner | tune | restyle
-
-// Returns the word that the field asks for afterward.
-fn take_step(tab: BrowserTab, step: Step, asked_for: Text?) -> Text? {
-  match step {
-    :enter(entry) => tab.type("Type a word", entry.typed)
-    :example => tab.click("Type mom")
-    :open_kept => tab.click("Open up / dn")
-    :try_itself => tab.click("Itself")
-    :refused_partner => {
-      tab.type("Or a partner of your own, such as a name", "?")
-      tab.click("Try it")
-    }
-    :tune => tab.click("Draw shape 2 in way 3")
-    :restyle => tab.click("Rose paper")
-  }
-
-  match step {
-    :enter(entry) => entry.word
-    :example => "mom"
-    :open_kept => "up"
-    else => asked_for
-  }
+// What might be done next, and the word that it puts in the field, if any.
+table Step        | button: Str             | word: Str? {
+  example         | "Type mom"              | "mom"
+  open_kept       | "Open up / dn"          | "up"
+  other_partner   | "Itself"                | none
+  refused_partner | "Try it"                | none
+  tune            | "Draw shape 2 in way 3" | none
+  restyle         | "Rose paper"            | none
 }
 
 // Presses the buttons, and returns the word of each card that came out. The PNG is left to the
-// tests below, since it needs Chromium.
+// tests above, since it needs Chromium.
 fn words_let_out(tab: BrowserTab) -> List<Text> {
   earlier_files = tab.downloads().size
   tab.set_clipboard("")
@@ -59,21 +176,22 @@ fn words_let_out(tab: BrowserTab) -> List<Text> {
     tab.click(button)
   }
 
-  var names = tab.downloads()[earlier_files..].map(file => file.name)
+  var names = file_names(tab)[earlier_files..].list()
   if (tab.copied() else "").cut('=').1 is some(card_code) { names.push(card_code) }
   names.append(tab.texts(css(".shelf .name")).map(name => name.replace(" / ", "-")))
   names.map(name => name.cut('-').0)
 }
 
-test "after any steps, each button gives a card for the word in the field, or else nothing" (
-  steps: [Step; 4],
-) {
+fn from_each_button(word: Str?) -> List<Text> { List.filled(4, "{word else return []}") }
+
+test "after any entry and any step, each button gives a card for the field's word, or nothing" {
   set_time_limit(120s)
+  (entry, step) = (Entry.all[each(0..Entry.all.size)], Step.all[each(0..Step.all.size)])
   tab = open_tab("/")
-  var asked_for: Text? = "home"
-  for step in steps {
-    tab.store(:local, "shelf", `{"codes":["up-dn-0.50-0.50-quill-cream-hints"]}`)
-    asked_for = take_step(tab, step, asked_for)
-    expect words_let_out(tab) == if asked_for is some(word) { List.filled(4, word) } else { [] }
-  }
+  tab.type("Type a word", entry.typed)
+  expect words_let_out(tab) == from_each_button(entry.word)
+
+  tab.store(:local, "shelf", `{"codes":["up-dn-0.50-0.50-quill-cream-hints"]}`)
+  tab.click(step.button)
+  expect words_let_out(tab) == from_each_button(step.word else entry.word)
 }

@@ -7,6 +7,7 @@ import ../card/code
 import ../card/drawing { Card, Drawing }
 import ../rules/words { spell }
 import ./art { CardArt }
+import ./save_button { SaveButton }
 import ./studio
 
 // The cards' codes, with the newest first.
@@ -28,6 +29,12 @@ fn put(card: Card, position: Size) {
   })
 }
 
+fn keep_card() {
+  card = studio.card_to_save() else return
+  put(card, 0)
+}
+
+// Undo works whatever is in the word's field, since it puts back a card that was kept already.
 action remove(card_code: Text, card: Card, name: Text) {
   overlap if running
 
@@ -37,7 +44,7 @@ action remove(card_code: Text, card: Card, name: Text) {
 }
 
 pub view KeepButton() {
-  <button aria-disabled={@has_this_card} on.click={put(studio.card, 0)}>
+  <SaveButton is_done={@has_this_card} on.click={keep_card()}>
     if @has_this_card {
       <Icon name={icons.check}/>
       "On your shelf"
@@ -45,7 +52,7 @@ pub view KeepButton() {
       <Icon name={icons.bookmark}/>
       "Keep on shelf"
     }
-  </button>
+  </SaveButton>
 }
 
 pub view Shelf() {

@@ -40,6 +40,11 @@ fn suggest(word: Word) -> List<Suggestion> {
   ranking.rank(ways.strain_table, word, vocabulary.of_length(word.size))
 }
 
+// While the field shows a mistake, the card on show isn't one that was asked for.
+pub fn card_to_save() -> Card? {
+  if @typing_problem is none { @card } else { none }
+}
+
 pub fn type_word(text: Str) {
   @typed = text
   new_word = words.parse(text) catch _ { return }
