@@ -1,4 +1,5 @@
 // A toy for making ambigrams: lettering that reads as another word when it's turned upside down.
+import browser
 import widgets/toasts
 import widgets/tooltips
 import ./page/bench { Bench }
@@ -6,7 +7,17 @@ import ./page/finish { Finish }
 import ./page/partners { Partners }
 import ./page/shelf { Shelf }
 import ./page/stage { Stage }
+import ./page/studio
 import ./page/word_field { WordField }
+
+// No control saves, copies or keeps a card unless the studio has given it one. The exception is
+// the shelf's Undo.
+claim before Files.download(_) { studio.card_to_save returned some(_) }
+claim before Clipboard.write(_) { studio.card_to_save returned some(_) }
+
+claim before shelf.put(card, _) {
+  studio.card_to_save returned some(card) or toasts.show_with_button returned true
+}
 
 view Page() {
   <main>

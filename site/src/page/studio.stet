@@ -42,6 +42,9 @@ fn suggest(word: Word) -> List<Suggestion> {
 
 // While the field shows a mistake, the card on show isn't one that was asked for.
 pub fn card_to_save() -> Card? {
+  claim (result is none) == (@typing_problem is not none)
+  claim if result is some(given) { given == @card }
+
   if @typing_problem is none { @card } else { none }
 }
 
