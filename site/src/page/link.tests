@@ -1,4 +1,10 @@
 import test_tabs { css, open_tab, wait }
+import ../card/ink
+import ../card/spacing
+import ../shapes/alphabet
+import ../shapes/blend { blend }
+import ../shapes/fit { Fit }
+import ../shapes/geometry { Span, Stroke, turn }
 import ./helpers { leans, paths, readings }
 
 with test_tabs
@@ -41,4 +47,38 @@ test "a link that has lost its last character is refused" {
   link = tab.address()
   friend = open_tab("/?{link.first_bytes(link.size - 1).cut('?').1 else ""}", browser: "friend")
   expect friend.is_visible("That link was damaged, so here's another card instead.")
+}
+
+// An even blend of two forms, such as "a arched" and "y short", which owes nothing to ways.txt.
+fn halfway(upright: Str, turned: Str) -> List<Stroke> {
+  forms = [upright, turned].map(title => alphabet.forms[alphabet.find(title[..1], title[2..])])
+  blend(Fit.of(forms[0].strokes, forms[1].strokes), 50)
+}
+
+fn expect_link_and_shelf_to_show(sent: Str, shapes: [List<Stroke>]) {
+  line = spacing.set_in_line(shapes)
+  scale = min(1.3, 560.0 / Span.of(line).width())
+  lettering = ink.marks(line, :quill, scale: scale).map(mark => mark.path)
+  expect paths(open_tab("/?card={sent}"), "#card .lettering") == lettering
+
+  tab = open_tab("/")
+  tab.store(:local, "shelf", "\{\"codes\":[\"{sent}\"]}")
+  expect paths(tab, ".shelf .lettering") == lettering
+  tab.click(css(".shelf .picture"))
+  expect paths(tab, "#card .lettering") == lettering
+}
+
+test "a card for maya that was sent or kept still has the arched a with the short y" {
+  sent = each(
+    "maya-maya-0.50-0.50-0.50-0.50-quill-cream-hints",
+    "maya-maya-quill-cream-hints-0.50-0.50-0.50-0.50",
+  )
+
+  (outer, inner) = (halfway("a capital", "m capital"), halfway("a arched", "y short"))
+  expect_link_and_shelf_to_show(sent, [turn(outer), inner, turn(inner), outer])
+}
+
+test "a card for at / or that was sent or kept still has the round a with the capital R" {
+  shapes = [halfway("a round", "r capital"), turn(halfway("o cupped", "t cross"))]
+  expect_link_and_shelf_to_show("at-or-2.50-0.50-quill-cream-hints", shapes)
 }
