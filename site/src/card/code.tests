@@ -1,4 +1,11 @@
 import ../rules/words { Word }
+import ../shapes/blend { blend }
+import ../shapes/fit { Fit }
+import ../shapes/geometry
+import ../shapes/helpers { entries, form, look_the_same }
+import ./spacing
+
+const promised_ways: Str = embed "../shapes/promised_ways.txt"
 
 test "a code spells out its card, in today's order or the older one" {
   text = each("no-on-0.50-2.35-brush-moss-bare", "no-on-brush-moss-bare-0.50-2.35")
@@ -52,4 +59,41 @@ test "a damaged code is refused" {
   ] {
     expect read(text) is none
   }
+}
+
+test "every way that a code can name has been promised" {
+  lines = entries(promised_ways)
+  expect Set.of(lines.map(line => (min(line[0], line[2]), max(line[0], line[2])))).size
+    == 26 * 27 / 2
+  expect lines.all(line => line.split(',').list().size == design.ways_per_pair)
+}
+
+// Opens a card such as ab / ab, which has the pair both ways round, from both orders of its code.
+fn opens_with(a: Str, b: Str, way: Int, lean: Lean, fit: Fit) -> Bool {
+  second = if a == b { blend(fit, lean) } else { geometry.turn(blend(fit, 100 - lean)) }
+  promised = spacing.set_in_line([blend(fit, lean), second])
+  (both_words, tunings) = ("{a}{b}-{a}{b}", "{way}.{lean}-{way}.{lean}")
+  codes = ["{both_words}-{tunings}-quill-cream-hints", "{both_words}-quill-cream-hints-{tunings}"]
+  codes.all(text => {
+    read(text) is some(card) and look_the_same(drawing.letter_strokes(card.design), promised)
+  })
+}
+
+test "every way of every pair opens with the forms that were promised, at the lean in its code" {
+  set_time_limit(120s)
+  var redrawn = List<Text>()
+  for number, line in entries(promised_ways) {
+    (a, b) = (line[0..1], line[2..3])
+    for way, names in line[4..].split(',').list() {
+      [upright, turned] = names.words().list() else panic("a way has two forms")
+      fit = Fit.of(form(a, upright), form(b, turned))
+
+      // The ends show each form by itself, and over all the lines the third is every lean there is.
+      if not [0, 100, number % 101].all(lean => opens_with(a, b, way, lean, fit)) {
+        redrawn.push("way {way} was {upright} {a} with {turned} {b}")
+      }
+    }
+  }
+
+  expect redrawn.is_empty()
 }
