@@ -6,6 +6,8 @@
 #
 # Two forms are matched a whole stroke at a time. So some forms look alike and differ only in where
 # the pen lifts, which suits them to different partners.
+#
+# Cards that people have sent or kept are drawn from these. See "Changing the alphabet" in README.md.
 
 a two-storey M6 14 C16 -6 58 -8 58 34 L58 100 M58 44 C30 44 0 50 0 76 C0 108 48 106 58 70
 a round      M60 22 C48 -12 0 -4 0 52 C0 108 50 112 60 62 M60 0 L60 100
