@@ -8,34 +8,30 @@ lettering that hovers between the two. "home" turns over into "away", and "hello
 
 It's written in Stet, whose pages are experimental. It has only been tried in Chromium.
 
-## Open questions
-
-The spec is silent on these, so they're for the owner to decide.
-
-- **Should tuning outlast a reload?** Today only the current card and the shelf do. The other drafts
-  could be stored too.
-- **Must a sent or kept card always look the same?** It names each way by its rank, so a change to
-  the alphabet can redraw it. Naming the two forms would steady it, at the price of longer links.
-- **Should a card be saved while the word field shows a mistake?** Today it can be. It has the last
-  word that was typed on the way, such as "congratulati" for "congratulations".
-- **Should a word that's paired with itself look the same both ways up?** Today its middle letter
-  may not, as with the g of "magic".
-
 ## Using it
 
 1. **Type a word** of 2 to 12 letters. Case is ignored, and common accents are dropped. Other
-   letters, such as ß and æ, are refused.
+   letters, such as ß and æ, are refused. While the field shows a mistake, or is empty, the last
+   good card stays on show. You can turn, tune and restyle it, and the address follows it.
 2. **Try a partner** from about 9,400 words, or type your own, or pair the word with itself. Each
-   pair of letters has a strain, from 0 for a perfect match to 100.
+   pair of letters has a strain, from 0 for a perfect match to 100. A word that's paired with itself
+   says that word both ways up, but needn't look the same both ways, as with the g of "magic".
 3. **Tune each shape.** Slide it toward either letter, or pick one of its three ways of being drawn.
    The meters under a shape follow its slider. Its strain doesn't, since that's judged at the middle.
    Tuning is remembered while you try other words and partners, until the page is reloaded.
-   If a reset or a card from the shelf replaces it, "Earlier tuning" brings it back. With several
+   Only the current card and the shelf outlast a reload, so put work that you want on the shelf.
+   If a reset or a kept card replaces some tuning, "Earlier tuning" brings it back. With several
    for the same two words, each press shows the next.
 4. **Finish and save.** Choose a pen and paper. Save a PNG, an SVG or an SVG that spins, copy a link,
    or keep the card on a shelf in your browser. The address follows the card, a third of a second
    behind. A link that has been cut short is refused, unless it's of the older kind that ends in a
-   number, and has lost only part of that number.
+   number, and has lost only part of that number. A link or a kept card always opens with the letter
+   forms and leans that it was made with, though a touch-up to a form's own strokes may show.
+
+Nothing can be saved, copied or kept while the word field shows a mistake. The five buttons look
+unavailable, and a note above them says what's wrong and which word the card still has. A refused
+partner blocks nothing. Nor does a mistake take back what you did before it: a PNG that was already
+being made still arrives, and Undo still puts a removed card back on the shelf.
 
 Click the card to turn it over, or drag it around. It spins until you change its words or shapes,
 unless your device asks for less motion.
@@ -52,7 +48,9 @@ six letters work best, and many long ones have no good partner.
 | Suggestions are ranked by their worst letter pair. | The ranking has exactly the given words that are the right length, each with the table's strain for every pair. None comes before another whose worst pair is less strained. Ties go to the lower total strain, and then alphabetically, whatever order the vocabulary is in. | Loading the vocabulary, working out the table of strains, and showing the list. |
 | The turned view is the very same drawing rotated. | The half turn that the toy uses to fit and judge shapes is a rotation, and not a mirror image. Turned that way, a shape for two different letters is exactly the shape for those letters the other way round, with its slider reversed. Nothing is proved about what the browser shows. | The view is an SVG `<use>` of the card, and turning the card changes no stroke. In screenshots, it's the saved PNG rotated by 180°. |
 | Tuning a shape changes nothing else in the design. | It leaves both words and the other shapes' settings as they were. | That each control tunes its own shape. |
-| Until a reload, no tuning is lost by leaving it. | Changing the words, opening a card, resetting and going to an earlier tuning all keep every design that was there before. | That the page's controls go through those steps, that a word or partner comes back as it was left, and that "Earlier tuning" reaches each of the others. |
+| Until a reload, no tuning is lost by leaving it. | Changing the words, opening a card, resetting and going to an earlier tuning all keep every design that was there before. | That the page's controls go through those steps, that a word or partner comes back as it was left, that "Earlier tuning" reaches each of the others, and that typing a mistake costs no tuning. |
+| No card is saved, copied or kept while the word field shows a mistake. | A control only downloads a file, copies a link or puts a card on the shelf once it has asked for the card and been given it, apart from the shelf's Undo. It's given the card on show, exactly when the field has no mistake. | What counts as a mistake, that the card's word is then the field's, and that the file or link is of that card. The note, and that the buttons are marked unavailable. |
+| A link or a kept card always opens with the same letter forms and leans. | Nothing. | Every way of every pair, from both orders of the code, is compared with a record of its forms, and each form with a record of its strokes. See "Changing the alphabet". |
 
 The proofs are about calls that finish. That drawing a card never panics is only tested, as are
 reading a typed word and the words in the card's corners.
@@ -86,11 +84,27 @@ ways up, to see how doubtful each reading is and what it might be mistaken for.
 | page/ | The page's state and views |
 
 Trying every form against every other is too slow to do at each visit, so three ways for each pair,
-picked from its twelve closest fits, are listed in shapes/ways.txt. After changing the alphabet or
-the judging, run the line below. A test fails until you do. Links and kept cards may then be drawn
-differently.
+picked from its twelve closest fits, are listed in shapes/ways.txt.
+
+## Changing the alphabet
+
+After changing the alphabet or the judging, run this line. A test fails until you do.
 
     stet run scripts/find_ways.stet > site/src/shapes/ways.txt
+
+A link or a kept card names each way by its number, so a number must always stand for the same two
+forms. Tests hold the toy to two records in shapes/, which that line doesn't touch:
+
+- **promised_ways.txt** has the two forms of every way of every pair. A test fails if any way gets
+  other forms, or another place among its pair's three.
+- **promised_forms.txt** has the strokes of every form that a card can use, in its lettering or its
+  corners. A test fails if one is renamed, removed or more than touched up, or if a letter gets
+  another first form. A touch-up keeps the number of strokes, moves them by at most a tenth of a
+  small letter's height on average, and leaves the form more like itself than like any other.
+
+If one of those tests fails, your edit would redraw a card that someone already has. Give up the
+edit, and **never change a record to match it.** Many ways are nearly tied, so even a slight
+touch-up can reorder them, and is then refused too.
 
 ## Stet's parts
 
