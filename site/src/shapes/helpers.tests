@@ -11,7 +11,9 @@ pub fn any_form(number: u8) -> List<Stroke> {
 
 // The lines of a record, without its comments.
 pub fn entries(record: Str) -> List<Text> {
-  record.lines().filter(line => not line.is_blank() and not line.starts_with("#")).map(line => "{line}")
+  record.lines()
+    .filter(line => not line.is_blank() and not line.starts_with("#"))
+    .map(line => "{line}")
 }
 
 // Whether two drawings have the same strokes, in any order and in either direction.
