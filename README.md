@@ -49,11 +49,12 @@ six letters work best, and many long ones have no good partner.
 | The turned view is the very same drawing rotated. | The half turn that the toy uses to fit and judge shapes is a rotation, and not a mirror image. Turned that way, a shape for two different letters is exactly the shape for those letters the other way round, with its slider reversed. Nothing is proved about what the browser shows. | The view is an SVG `<use>` of the card, and turning the card changes no stroke. In screenshots, it's the saved PNG rotated by 180°. |
 | Tuning a shape changes nothing else in the design. | It leaves both words and the other shapes' settings as they were. | That each control tunes its own shape. |
 | Until a reload, no tuning is lost by leaving it. | Changing the words, opening a card, resetting and going to an earlier tuning all keep every design that was there before. | That the page's controls go through those steps, that a word or partner comes back as it was left, that "Earlier tuning" reaches each of the others, and that typing a mistake costs no tuning. |
-| No card is saved, copied or kept while the word field shows a mistake. | A control only downloads a file, copies a link or puts a card on the shelf once it has asked for the card and been given it, apart from the shelf's Undo. It's given the card on show, exactly when the field has no mistake. | What counts as a mistake, that the card's word is then the field's, and that the file or link is of that card. The note, and that the buttons are marked unavailable. |
+| No card is saved, copied or kept while the word field shows a mistake. | A control only downloads a file, copies a link or puts a card on the shelf once it has asked for the card and been given it, apart from the shelf's Undo. It's given the card on show, exactly when the field has no mistake. | What counts as a mistake, that the card's word is then the field's, and that the file or link is of that card. That no control goes around the three calls that the proof watches. The note, and that the buttons are marked unavailable. |
 | A link or a kept card always opens with the same letter forms and leans. | Nothing. | Every way of every pair, from both orders of the code, is compared with a record of its forms, and each form with a record of its strokes. See "Changing the alphabet". |
 
-The proofs are about calls that finish. That drawing a card never panics is only tested, as are
-reading a typed word and the words in the card's corners.
+The proofs are about calls that finish, and those about saving rely on Stet's experimental model of
+a page. That drawing a card never panics is only tested, as are reading a typed word and the words
+in the card's corners.
 
 Tests also check that the ends of a slider give the two letters themselves, and that a link or the
 shelf brings back the same card. Pictures are checked in two steps, on a few cards:
