@@ -2,11 +2,21 @@
 
 A toy for making ambigrams. Type a word, find another that it can become upside down, and tune
 lettering that hovers between the two. "home" turns over into "away", and "hello" into "alley".
+Write a greeting for each way up and a message for the inside, and print a card to fold.
 
     stet run --watch    # serves it at http://127.0.0.1:8080
     stet release        # writes the site to site/dist
 
 It's written in Stet, whose pages are experimental. It has only been tried in Chromium.
+
+## An open question
+
+**May a card with no greeting be redrawn, where its lettering would touch a corner word?** The
+ticket asks both that they never touch, and that such a card is drawn exactly as before. Those clash
+for one shape, the third way of k with t, whose hairline can reach a descender in the corner, as in
+`?card=keep-mmmt-2.66-0.50-0.50-0.50-marker-cream-hints`. Never touching is a "must hold", so it
+wins. On just the cards where the two would touch, old links included, the lettering is up to 7%
+smaller, with the same forms and leans.
 
 ## Using it
 
@@ -18,26 +28,53 @@ It's written in Stet, whose pages are experimental. It has only been tried in Ch
    says that word both ways up, but needn't look the same both ways, as with the g of "magic".
 3. **Tune each shape.** Slide it toward either letter, or pick one of its three ways of being drawn.
    The meters under a shape follow its slider. Its strain doesn't, since that's judged at the middle.
+   When a meter says "looks like", the caption for that reading says what the word may look like.
    Tuning is remembered while you try other words and partners, until the page is reloaded.
    Only the current card and the shelf outlast a reload, so put work that you want on the shelf.
    If a reset or a kept card replaces some tuning, "Earlier tuning" brings it back. With several
    for the same two words, each press shows the next.
-4. **Finish and save.** Choose a pen and paper. Save a PNG, an SVG or an SVG that spins, copy a link,
-   or keep the card on a shelf in your browser. The address follows the card, a third of a second
-   behind. A link that has been cut short is refused, unless it's of the older kind that ends in a
-   number, and has lost only part of that number. A link or a kept card always opens with the letter
-   forms and leans that it was made with, though a touch-up to a form's own strokes may show.
+4. **Add your writing,** if you like. See "Writing".
+5. **Finish and save.** Choose a pen and paper. Save a PNG, an SVG or an SVG that spins, print the
+   card, copy a link, or keep the card on a shelf in your browser. The address follows the card, a
+   third of a second behind. A link that has been cut short is refused, unless it's of the older kind
+   that ends in a number, and has lost only part of that number. A link or a kept card always opens
+   with the writing, letter forms and leans that it was made with, though a touch-up to a form's own
+   strokes may show.
 
-Nothing can be saved, copied or kept while the word field shows a mistake. The five buttons look
-unavailable, and a note above them says what's wrong and which word the card still has. A refused
-partner blocks nothing. Nor does a mistake take back what you did before it: a PNG that was already
-being made still arrives, and Undo still puts a removed card back on the shelf.
+Nothing can be saved, printed, copied or kept while the word or any of the writing shows a mistake.
+The six buttons look unavailable, and a note above them names each field that's wrong, and says why.
+A refused partner blocks nothing. Nor does a mistake take back what you did before it: a PNG that
+was already being made still arrives, and Undo still puts a removed card back on the shelf.
 
 Click the card to turn it over, or drag it around. It spins until you change its words or shapes,
 unless your device asks for less motion.
 
 Strain is the toy's estimate, tuned by eye, and you may read a shape differently. Words of up to
 six letters work best, and many long ones have no good partner.
+
+## Writing
+
+- **A greeting for each way up** has 30 characters at most. It's centered above the lettering when
+  the card is held its way. Tall lettering shrinks to make room, and so does a wide greeting.
+- **The message** goes inside, so it's printed, but isn't in a saved picture. It keeps typed line
+  breaks, and wraps at spaces into six lines of 36 characters at most. Blank lines count, but are
+  dropped from either end. Its lines all shrink together, until the widest fits.
+- **The pen draws** capitals, small letters, digits, spaces and `. , ! ? ' & -`. As in a word, accents
+  and invisible characters are dropped. ’ becomes ', and a tab or a no-break space is a space. Runs
+  of spaces become one, and go from a line's ends. Characters are counted after that.
+- **Anything else is a mistake.** Its field says why, and the card keeps that field's last good text.
+
+The writing stays when the word, partner or tuning changes, and changes none of them. Cards that
+differ only in writing are different cards. If opening a kept card replaces writing that didn't
+itself come from the shelf, a notice offers Undo until it's dismissed. That brings back all three
+fields, mistakes too, and leaves the kept card's words, tuning and paper.
+
+## Printing
+
+"Print card" and the browser's own Print give one landscape page, for A4 or US Letter. Fold its left
+half behind, and then its top half behind. The front is upright in the bottom right quarter, at least
+120 mm wide, and the message is upside down in the top left. Both keep 8 mm from the edges and folds,
+if the dialog's scale and margins are left alone. During a mistake, the browser prints only the note.
 
 ## The rules that it keeps
 
