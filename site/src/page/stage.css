@@ -71,6 +71,18 @@ figcaption b {
   font: italic 600 1.2rem var(--font-heading);
 }
 
+figcaption i {
+  color: #ffd9a3;
+  font: italic 1rem var(--font-heading);
+}
+
+/* The captions swap as the card spins, so both get room for a long one, and the page stays still. */
+@media (max-width: 72rem) {
+  .stage:has(i) .near figcaption {
+    min-height: 3rem;
+  }
+}
+
 @media (max-width: 40rem) {
   .stage {
     grid-template: "near near" "far controls" / minmax(0, 1fr) minmax(0, 1fr);
@@ -82,7 +94,11 @@ figcaption b {
     flex-direction: column;
   }
 
-  .far b {
+  .stage:has(i) .far figcaption {
+    min-height: 5.5rem;
+  }
+
+  .far b:last-child {
     display: block;
   }
 }

@@ -1,6 +1,7 @@
 // The table that the card lies on. The view from across it is a <use> of the very same elements.
 import icons { Icon }
 import ../rules/words { spell }
+import ../shapes/glance
 import ./art { CardArt }
 import ./studio
 import ./turntable
@@ -9,19 +10,17 @@ const room_to_turn = 490.0
 
 pub view Stage() {
   live is_turned = turntable.motion.is_turned()
-  live near_word = spell(if @is_turned { studio.partner } else { studio.word })
-  live far_word = spell(if @is_turned { studio.word } else { studio.partner })
 
   <section class="stage" aria-label="Your card">
     <figure class="near">
       <TurningCard/>
-      <figcaption>"This way up, it reads " <b>{@near_word}</b></figcaption>
+      <Caption opening="This way up" is_turned={@is_turned}/>
     </figure>
     <figure class="far">
       <svg viewBox="-370 -240 740 480" role="img" aria-label="The same card, turned over">
         <use href="#card" transform="rotate(180)"/>
       </svg>
-      <figcaption>"Turned over, it reads " <b>{@far_word}</b></figcaption>
+      <Caption opening="Turned over" is_turned={not @is_turned}/>
     </figure>
     <div class="controls">
       <button on.click={turntable.turn_over()}><Icon name={icons.rotate_cw}/>"Turn it over"</button>
@@ -40,6 +39,24 @@ pub view Stage() {
       </button>
     </div>
   </section>
+}
+
+view Caption(opening: Str, is_turned: Bool) {
+  live design = studio.card.design
+  live meant = spell(if is_turned { @design.partner } else { @design.word })
+  live seen = spell(if is_turned { glance.turned(@design) } else { glance.upright(@design) })
+
+  <figcaption>
+    if @seen == @meant {
+      "{opening}, it reads "
+      <b>{@meant}</b>
+    } else {
+      "{opening}, it's meant to read "
+      <b>{@meant}</b>
+      ", but may look like "
+      <i>{@seen}</i>
+    }
+  </figcaption>
 }
 
 view TurningCard() {

@@ -182,3 +182,60 @@ test "a second finger neither steals the card nor lets it go" {
   wait(2s)
   expect pose(tab) == upside_down
 }
+
+fn captions(tab: BrowserTab) -> List<Text> { tab.texts(css("figcaption")) }
+
+fn open_pair(word: Str, partner: Str) -> BrowserTab {
+  tab = open_tab("/")
+  tab.type("Type a word", word)
+  tab.type(css("#own-partner"), partner)
+  tab.click("Try it")
+  tab
+}
+
+test "a caption says what its reading may look like, if the meters disagree with it" {
+  expect captions(open_tab("/")) == ["This way up, it reads home", "Turned over, it reads away"]
+  expect captions(open_pair("thanks", "invent")) == [
+    "This way up, it's meant to read thanks, but may look like tuanks",
+    "Turned over, it reads invent",
+  ]
+
+  tab = open_pair("emma", "liam")
+  expect captions(tab) == [
+    "This way up, it's meant to read emma, but may look like wmma",
+    "Turned over, it's meant to read liam, but may look like dwam",
+  ]
+
+  tab.click("Turn it over")
+  wait(2s)
+  expect captions(tab) == [
+    "This way up, it's meant to read liam, but may look like dwam",
+    "Turned over, it's meant to read emma, but may look like wmma",
+  ]
+}
+
+// A meter ends in the letter that it sees, as in "fair a" or "looks like w".
+fn letters_on_meters(tab: BrowserTab, side: Str) -> List<Text> {
+  tab.texts(css(".side:{side} .verdict")).map(verdict => verdict.last_bytes(1))
+}
+
+test "the captions follow the meters as a shape is tuned" {
+  tab = open_pair("emma", "liam")
+  for (way, lean) in [(1, 0), (1, 100), (2, 30), (3, 70)] {
+    tab.click("Draw shape 4 in way {way}")
+    tab.type("Lean of shape 4", "{lean}")
+    expect captions(tab)[0].ends_with(" {letters_on_meters(tab, "first-child").join("")}")
+    expect captions(tab)[1].ends_with(" {letters_on_meters(tab, "last-child").reversed().join("")}")
+  }
+}
+
+test "on a phone, a long caption doesn't make the page jump as the card turns" {
+  set_time_limit(120s)
+  tab = open_pair("thanks", "invent")
+  tab.resize(390, 800)
+  before = tab.bounding_box(css(".stage")).height
+  tab.click("Turn it over")
+  wait(2s)
+  expect tab.bounding_box(css(".stage")).height == before
+  expect not tab.overflows_horizontally(css("html"))
+}
