@@ -38,7 +38,7 @@ pub type Word = List<Letter> where min_letters <= it.size <= max_letters
 pub type WordError = too_short | too_long | not_a_letter(Char)
 
 // Names are common on cards, so an accented letter stands for its plain one.
-fn letter_for(character: Char) -> Letter? {
+pub fn letter_for(character: Char) -> Letter? {
   // Unicode takes most accents apart from their letters, but not these.
   match character {
     'đ' | 'Đ' => :d
@@ -50,7 +50,7 @@ fn letter_for(character: Char) -> Letter? {
 }
 
 // Pasted text can have invisible characters, and accents that follow their letters.
-fn is_ignored(character: Char) -> Bool {
+pub fn is_ignored(character: Char) -> Bool {
   unicode.is_default_ignorable(character) or unicode.mark_category(character) is not none
 }
 
