@@ -34,7 +34,7 @@ fn parse_form(line: Str) -> Form {
 }
 
 // Reads the part of a path that follows an M, such as "0 0 L0 66 C0 116 50 108 60 58".
-fn parse_stroke(path: Str) -> Stroke {
+pub fn parse_stroke(path: Str) -> Stroke {
   commands = path.replace("C", "L")
   var line = List<Point>()
   for command in commands.split('L') {
