@@ -2,10 +2,13 @@
 // drawing, and the turned view has to be a rotation of it.
 import ../rules/design { Design, Pair }
 import ../rules/words { Word }
+import ../rules/writing { Writing }
 import ../shapes/alphabet
 import ../shapes/geometry { Point, Span, Stroke }
+import ../shapes/plain_hand
 import ../shapes/ways
 import ./ink { Mark }
+import ./room { Reach, scale_to_fit }
 import ./spacing
 import ./style { Pen, Style }
 
@@ -19,21 +22,33 @@ const room_for_lettering = 560.0
 const largest_scale = 1.3
 const hint_scale = 0.17
 
-pub data Card { design: Design, style: Style }
-pub data Drawing { style: Style, lettering: List<Mark>, hints: List<Mark> }
+// A greeting has a strip of its own, between the lettering and the words in the corners.
+const greeting_middle = Point { x: 0, y: -114 }
+const room_for_greeting = Reach { across: 305, down: 27 }
+const room_between_greetings = Reach { across: 330, down: 82 }
+const largest_greeting_scale = 0.235
+
+pub data Card { design: Design, style: Style, writing: Writing = Writing() }
+pub data Drawing { style: Style, lettering: List<Mark>, greetings: List<Mark>, hints: List<Mark> }
 
 pub fn Drawing.of(card: Card) -> Drawing {
   claim result.style == card.style
   claim if letter_strokes(card.design) returns line {
-    identical(result.lettering, ink.marks(line, card.style.pen, scale: scale_for(line)))
+    identical(result.lettering, ink.marks(line, card.style.pen, scale: lettering_scale(card, line)))
   }
 
   line = letter_strokes(card.design)
   Drawing {
     style: card.style,
-    lettering: ink.marks(line, card.style.pen, scale: scale_for(line)),
+    lettering: ink.marks(line, card.style.pen, scale: lettering_scale(card, line)),
+    greetings: greetings(card.writing, card.style.pen),
     hints: if card.style.has_hints { hints(card.design, card.style.pen) } else { [] },
   }
+}
+
+fn lettering_scale(card: Card, line: [Stroke]) -> F64 {
+  if not card.writing.has_greeting() { return scale_for(line) }
+  scale_to_fit(line, card.style.pen, room_between_greetings, scale_for(line))
 }
 
 fn scale_for(line: [Stroke]) -> F64 {
@@ -73,6 +88,18 @@ pub proof fn turns_into_its_partner(design: Design, opposite: Design, position: 
 
   pair = Pair { upright: design.word[position], turned: design.partner[other] }
   ways.turns_into_its_opposite(pair, design.tunings[position])
+}
+
+// Each greeting is above the lettering when the card is held its way.
+fn greetings(written: Writing, pen: Pen) -> List<Mark> {
+  first = plain_hand.write(written.first_greeting)
+  second = geometry.turn(plain_hand.write(written.second_greeting))
+  greeting(first, pen, greeting_middle) + greeting(second, pen, greeting_middle.turned())
+}
+
+fn greeting(line: [Stroke], pen: Pen, middle: Point) -> List<Mark> {
+  scale = scale_to_fit(line, pen, room_for_greeting, largest_greeting_scale)
+  ink.marks(line, pen, scale: scale, at: middle)
 }
 
 // Each word goes in the corner that's at the top left when the lettering reads as that word.

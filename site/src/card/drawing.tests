@@ -1,6 +1,7 @@
 import ../rules/design { Tuning }
 import ../rules/words { known }
 import ../shapes/helpers { form, look_the_same }
+import ./fixtures { bounds, text_from, writing_of }
 
 fn design_of(word: Str, partner: Str) -> Design {
   Design.of(known(word), known(partner)) else panic("the words have the same length")
@@ -86,4 +87,77 @@ test "each word is spelled out in the corner that's at the top left when it's re
   turned = geometry.turn(geometry.shift(partner, 16.5))
   expect hints(design, :marker)
     == upright + ink.marks(turned, :marker, scale: hint_scale, at: Point { x: 310, y: 164 })
+}
+
+fn card_with(design: Design, pen: Pen, first: Str, second: Str) -> Card {
+  Card { design, style: Style { pen }, writing: writing_of(first, second) }
+}
+
+test "each greeting is centered above the lettering when the card is held its way" {
+  card = card_with(design_of("home", "away"), :marker, "Welcome", "We missed you")
+  (first, second) = (plain_hand.write("Welcome"), geometry.turn(plain_hand.write("We missed you")))
+  expect Drawing.of(card).greetings
+    == ink.marks(first, :marker, scale: 0.235, at: Point { x: 0, y: -114 })
+      + ink.marks(second, :marker, scale: 0.235, at: Point { x: 0, y: 114 })
+}
+
+test "a message changes nothing on the front, and a greeting shrinks only tall lettering" {
+  plain = Card { design: design_of("home", "away"), style: Style {} }
+  expect Drawing.of(Card { ..plain, writing: writing_of("", "", message: "Hi") })
+    == Drawing.of(plain)
+  expect Drawing.of(plain).greetings.is_empty()
+  expect lettering_scale(card_with(plain.design, :quill, "", "Hi"), letter_strokes(plain.design))
+    .is_near(82.0 / 111.0, 0.01)
+
+  low = design_of("no", "ou")
+  expect lettering_scale(card_with(low, :quill, "Hi", "Hi"), letter_strokes(low)) > 1.29
+}
+
+// From the top down come a corner word, a greeting, the lettering, a greeting and a corner word.
+fn expect_all_apart(card: Card) {
+  (drawn, pen) = (Drawing.of(card), card.style.pen)
+  word = plain_word(card.design.word).size
+  first = plain_hand.write(card.writing.first_greeting).size
+  expect drawn.greetings.size == first + plain_hand.write(card.writing.second_greeting).size
+
+  var edge = -195.5
+  for marks in [
+    drawn.hints[..word],
+    drawn.greetings[..first],
+    drawn.lettering[..],
+    drawn.greetings[first..],
+    drawn.hints[word..],
+  ] {
+    if marks.is_empty() { continue }
+    box = bounds(marks, pen)
+    expect box.top > edge + 3.0 and -333.0 < box.left and box.right < 333.0
+    edge = box.bottom
+  }
+
+  expect edge < 192.5
+}
+
+test "the widest and the tallest greetings touch nothing" {
+  pen = each(Pen.quill, :brush, :marker)
+  for (word, partner) in [
+    ("by", "by"), ("hello", "alley"), ("congratulate", "perseverance"),
+    ("wmwmwmwmwmwm", "wmwmwmwmwmwm"), ("jiggy", "puppy"),
+  ] {
+    (widest, tallest) = ("W".repeat(30), "Jiggly puppy, jolly quaggy joy")
+    for (first, second) in [(widest, tallest), (tallest, widest), ("'lQjy", ""), ("", "'lQjy")] {
+      expect_all_apart(card_with(design_of(word, partner), pen, first, second))
+    }
+  }
+}
+
+test "however a card is tuned, no greeting touches anything" (
+  steps: List<(Pair, Tuning)>,
+  pen: Pen,
+  first: List<u8>,
+  second: List<u8>,
+) {
+  word = Word.of(steps.map(step => step.0.upright)) else return
+  var design = Design.of(word, steps.map(step => step.0.turned)) else panic("same length")
+  for position, step in steps { design.tune(position, step.1) }
+  expect_all_apart(card_with(design, pen, text_from(first, 30), "g{text_from(second, 29)}"))
 }

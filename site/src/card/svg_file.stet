@@ -28,11 +28,12 @@ fn document(card: Card, across: F64, down: F64, content: Html) -> Text {
 
 fn art(drawn: Drawing) -> Html {
   paper = drawn.style.paper
+  in_ink = drawn.greetings + drawn.lettering
   """
     <g fill="{paper.color}">{outline(0.0)}</g>
     <g fill="none" stroke="{paper.trim}">{outline(border_inset)}</g>
     <g stroke="{paper.trim}">{inked(drawn.hints, drawn.style.pen)}</g>
-    <g stroke="{paper.ink}">{inked(drawn.lettering, drawn.style.pen)}</g>
+    <g stroke="{paper.ink}">{inked(in_ink, drawn.style.pen)}</g>
     """
 }
 

@@ -26,6 +26,11 @@ pub view CardArt(drawing: Drawing) {
     stroke={@paper.trim}
   />
   <g class="hints" stroke={@paper.trim}><Ink marks={drawing.hints} pen={drawing.style.pen}/></g>
+  if not drawing.greetings.is_empty() {
+    <g class="greetings" stroke={@paper.ink}>
+      <Ink marks={drawing.greetings} pen={drawing.style.pen}/>
+    </g>
+  }
   <g class="lettering" stroke={@paper.ink}>
     <Ink marks={drawing.lettering} pen={drawing.style.pen}/>
   </g>

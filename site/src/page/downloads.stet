@@ -53,6 +53,7 @@ fn paint(context: OffscreenCanvasRenderingContext2D, drawn: Drawing) {
   context.line_cap = :round
   context.line_join = :round
   paint_marks(context, drawn.hints, paper.trim)
+  paint_marks(context, drawn.greetings, paper.ink)
   paint_marks(context, drawn.lettering, paper.ink)
 }
 

@@ -1,6 +1,7 @@
 import codec
 import test_tabs { BrowserTab, becomes_true, open_tab, wait }
 import ../card/code
+import ../card/fixtures
 import ../card/style { Pen }
 import ../shapes/geometry { Point }
 import ./png { Picture }
@@ -13,9 +14,7 @@ with test_tabs
 data Trail { points: List<Point>, radius: F64, low: Point, high: Point }
 
 fn Trail.of(mark: Mark) -> Trail {
-  numbers =
-    mark.path[1..].replace("Q", " ").words().list().map(it => it.to_float() else panic("a number"))
-  knots = List.filled_by(numbers.size / 2, i => Point { x: numbers[2 * i], y: numbers[2 * i + 1] })
+  knots = fixtures.knots(mark)
   var points = [knots[0]].list()
   for i in 1..knots.size by 2 {
     for share in [0.25, 0.5, 0.75, 1.0] {

@@ -33,6 +33,8 @@ pub fn Writing.text(self, field: Field) -> Str {
   }
 }
 
+pub fn Writing.has_greeting(self) -> Bool { @first_greeting != "" or @second_greeting != "" }
+
 // A mistake leaves the writing as it was.
 pub fn Writing.set(edit self, field: Field, typed: Str) {
   match field {

@@ -1,0 +1,52 @@
+import ../rules/writing { Field, Writing }
+import ../shapes/geometry { Point }
+import ./ink { Mark }
+import ./style { Pen }
+
+pub fn writing_of(first: Str, second: Str, message: Str = "") -> Writing {
+  var made = Writing()
+  for i, typed in [first, second, message] {
+    made.set(Field.all[i], typed) catch _ { panic("the writing has no mistake") }
+  }
+
+  made
+}
+
+const drawable = "ABCDEFGHIJKLMNOPQRSTUVWXYZabcdefghijklmnopqrstuvwxyz0123456789.,!?'&-      "
+
+// Turns generated numbers into at most `limit` characters that the pen can draw.
+pub fn text_from(picks: [u8], limit: Size) -> Text {
+  picks[..min(picks.size, limit)].map(pick => "{Char(drawable[Int(pick) % drawable.size])}").join("")
+}
+
+// The points that steer a mark's path, which stays among them.
+pub fn knots(mark: Mark) -> List<Point> {
+  numbers =
+    mark.path[1..].replace("Q", " ").words().list().map(it => it.to_float() else panic("a number"))
+  List.filled_by(numbers.size / 2, i => Point { x: numbers[2 * i], y: numbers[2 * i + 1] })
+}
+
+pub data Bounds { left: F64, right: F64, top: F64, bottom: F64 }
+
+// A box around all the ink of some marks, worked out from their paths as a browser would draw them.
+pub fn bounds(marks: [Mark], pen: Pen) -> Bounds {
+  (sin, cos) = (35.0.to_radians().sin(), 35.0.to_radians().cos())
+  far = F64.infinity()
+  var box = Bounds { left: far, right: -far, top: far, bottom: -far }
+  for mark in marks {
+    nib_x = mark.width / 2.0 * cos.hypot(sin * pen.flatness)
+    nib_y = mark.width / 2.0 * sin.hypot(cos * pen.flatness)
+    for knot in knots(mark) {
+      x = knot.x * cos + knot.y * pen.flatness * sin
+      y = knot.y * pen.flatness * cos - knot.x * sin
+      box = Bounds {
+        left: min(box.left, x - nib_x),
+        right: max(box.right, x + nib_x),
+        top: min(box.top, y - nib_y),
+        bottom: max(box.bottom, y + nib_y),
+      }
+    }
+  }
+
+  box
+}
