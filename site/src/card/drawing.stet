@@ -7,7 +7,7 @@ import ../shapes/alphabet
 import ../shapes/geometry { Point, Span, Stroke }
 import ../shapes/plain_hand
 import ../shapes/ways
-import ./ink { Mark }
+import ./ink { Mark, Trail }
 import ./room { Reach, scale_to_fit }
 import ./spacing
 import ./style { Pen, Style }
@@ -28,6 +28,11 @@ const room_for_greeting = Reach { across: 305, down: 27 }
 const room_between_greetings = Reach { across: 330, down: 82 }
 const largest_greeting_scale = 0.235
 
+const room_between_hints = Reach { across: 330, down: 143 }
+
+// A stroke that stays this near the middle of its line is short of the corner words at any scale.
+const tallest_letter = 102.0
+
 pub data Card { design: Design, style: Style, writing: Writing = Writing() }
 pub data Drawing { style: Style, lettering: List<Mark>, greetings: List<Mark>, hints: List<Mark> }
 
@@ -47,8 +52,22 @@ pub fn Drawing.of(card: Card) -> Drawing {
 }
 
 fn lettering_scale(card: Card, line: [Stroke]) -> F64 {
-  if not card.writing.has_greeting() { return scale_for(line) }
-  scale_to_fit(line, card.style.pen, room_between_greetings, scale_for(line))
+  (pen, usual) = (card.style.pen, scale_for(line))
+  if card.writing.has_greeting() {
+    return scale_to_fit(line, pen, room_between_greetings, usual)
+  }
+
+  if touches_a_hint(card, line, usual) { return scale_to_fit(line, pen, room_between_hints, usual) }
+  usual
+}
+
+// A hairline can be carried past the height of a tall letter. This asks whether the ink really
+// meets, since every other card has to keep the size that it was sent with.
+fn touches_a_hint(card: Card, line: [Stroke], scale: F64) -> Bool {
+  tall = line.filter(stroke => stroke.points.any(point => point.y.abs() > tallest_letter))
+  if not card.style.has_hints or tall.is_empty() { return false }
+  corners = hint_trails(card.design, card.style.pen)
+  ink.trails(tall, card.style.pen, scale: scale).any(trail => corners.any(it => it.touches(trail)))
 }
 
 fn scale_for(line: [Stroke]) -> F64 {
@@ -102,12 +121,14 @@ fn greeting(line: [Stroke], pen: Pen, middle: Point) -> List<Mark> {
   ink.marks(line, pen, scale: scale, at: middle)
 }
 
+fn hints(design: Design, pen: Pen) -> List<Mark> { hint_trails(design, pen).map(Mark.of) }
+
 // Each word goes in the corner that's at the top left when the lettering reads as that word.
-fn hints(design: Design, pen: Pen) -> List<Mark> {
+fn hint_trails(design: Design, pen: Pen) -> List<Trail> {
   corner = Point { x: 40.0 - width / 2.0, y: 46.0 - height / 2.0 }
-  word = ink.marks(plain_word(design.word), pen, scale: hint_scale, at: corner)
+  word = ink.trails(plain_word(design.word), pen, scale: hint_scale, at: corner)
   turned = geometry.turn(plain_word(design.partner))
-  word + ink.marks(turned, pen, scale: hint_scale, at: corner.turned())
+  word + ink.trails(turned, pen, scale: hint_scale, at: corner.turned())
 }
 
 // A word in ordinary small letters, which starts at the origin.

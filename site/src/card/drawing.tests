@@ -1,7 +1,7 @@
 import ../rules/design { Tuning }
-import ../rules/words { known }
+import ../rules/words { Letter, known }
 import ../shapes/helpers { form, look_the_same }
-import ./fixtures { bounds, text_from, writing_of }
+import ./fixtures { bounds, points_along, text_from, writing_of }
 
 fn design_of(word: Str, partner: Str) -> Design {
   Design.of(known(word), known(partner)) else panic("the words have the same length")
@@ -160,4 +160,59 @@ test "however a card is tuned, no greeting touches anything" (
   var design = Design.of(word, steps.map(step => step.0.turned)) else panic("same length")
   for position, step in steps { design.tune(position, step.1) }
   expect_all_apart(card_with(design, pen, text_from(first, 30), "g{text_from(second, 29)}"))
+}
+
+test "every letter in a corner is clear of the border, and of the tallest letter in the lettering" {
+  pen = each(Pen.quill, :brush, :marker)
+  upright = Stroke.along([Point { x: 0, y: 0 }, Point { x: 0, y: -tallest_letter }])
+  tallest = bounds(ink.marks([upright], pen, scale: largest_scale), pen).top
+  for letter in Letter.all {
+    design = design_of(letter.name.repeat(12), letter.name.repeat(12))
+    box = bounds(hints(design, pen)[..plain_word(design.word).size], pen)
+    expect box.left > -330.0 and box.right < 0.0 and box.top > -190.0 and box.bottom < tallest - 0.5
+  }
+}
+
+// The least paper between two sets of marks, which is negative where they overlap.
+fn gap(lettering: [Mark], corners: [Mark], pen: Pen) -> F64 {
+  var least = F64.infinity()
+  for mark in lettering {
+    box = bounds([mark], pen)
+    if -140.0 < box.top and box.bottom < 140.0 { continue }
+    points = points_along(mark)
+    for hint in corners {
+      for b in points_along(hint) {
+        for a in points {
+          least = min(least, a.distance(b) - (mark.width + hint.width) / 2.0)
+        }
+      }
+    }
+  }
+
+  least
+}
+
+// The third way of k with t has the hairline that goes furthest.
+test "with no greeting, the lettering shrinks only if it would touch a corner word" {
+  set_time_limit(120s)
+  (word, partner, position) =
+    each(("keep", "mmmt", 0), ("mmmt", "keep", 3), ("kindly", "iiiiit", 0), ("keenly", "iiiiit", 0))
+  var shrunk = 0
+  for pen in Pen.all {
+    for lean in 0..=100 by 2 {
+      var design = design_of(word, partner)
+      design.tune(position, Tuning { way: 2, lean })
+      line = letter_strokes(design)
+      before = ink.marks(line, pen, scale: min(1.3, 560.0 / Span.of(line).width()))
+      drawn = Drawing.of(Card { design, style: Style { pen } })
+      expect gap(drawn.lettering, drawn.hints, pen) > 0.0
+      if drawn.lettering == before { continue }
+
+      shrunk += 1
+      expect gap(before, drawn.hints, pen) < 1.0
+      expect Drawing.of(Card { design, style: Style { pen, has_hints: false } }).lettering == before
+    }
+  }
+
+  expect shrunk > 0
 }

@@ -20,10 +20,24 @@ pub fn text_from(picks: [u8], limit: Size) -> Text {
 }
 
 // The points that steer a mark's path, which stays among them.
-pub fn knots(mark: Mark) -> List<Point> {
+fn knots(mark: Mark) -> List<Point> {
   numbers =
     mark.path[1..].replace("Q", " ").words().list().map(it => it.to_float() else panic("a number"))
   List.filled_by(numbers.size / 2, i => Point { x: numbers[2 * i], y: numbers[2 * i + 1] })
+}
+
+// Points all along a mark's path.
+pub fn points_along(mark: Mark) -> List<Point> {
+  steering = knots(mark)
+  var points = [steering[0]].list()
+  for i in 1..steering.size by 2 {
+    (from, by_way_of, to) = (steering[i - 1], steering[i], steering[i + 1])
+    for share in [0.25, 0.5, 0.75, 1.0] {
+      points.push(from.toward(by_way_of, share).toward(by_way_of.toward(to, share), share))
+    }
+  }
+
+  points
 }
 
 pub data Bounds { left: F64, right: F64, top: F64, bottom: F64 }

@@ -14,21 +14,12 @@ with test_tabs
 data Trail { points: List<Point>, radius: F64, low: Point, high: Point }
 
 fn Trail.of(mark: Mark) -> Trail {
-  knots = fixtures.knots(mark)
-  var points = [knots[0]].list()
-  for i in 1..knots.size by 2 {
-    for share in [0.25, 0.5, 0.75, 1.0] {
-      points.push(
-        knots[i - 1].toward(knots[i], share).toward(knots[i].toward(knots[i + 1], share), share)
-      )
-    }
-  }
-
+  points = fixtures.points_along(mark)
   radius = mark.width / 2.0
-  var low = knots[0], high = knots[0]
-  for knot in knots {
-    low = Point { x: min(low.x, knot.x - radius - 2.0), y: min(low.y, knot.y - radius - 2.0) }
-    high = Point { x: max(high.x, knot.x + radius + 2.0), y: max(high.y, knot.y + radius + 2.0) }
+  var low = points[0], high = points[0]
+  for point in points {
+    low = Point { x: min(low.x, point.x - radius - 2.0), y: min(low.y, point.y - radius - 2.0) }
+    high = Point { x: max(high.x, point.x + radius + 2.0), y: max(high.y, point.y + radius + 2.0) }
   }
 
   Trail { points, radius, low, high }
