@@ -3,6 +3,7 @@ import ../shapes/blend { blend }
 import ../shapes/fit { Fit }
 import ../shapes/geometry
 import ../shapes/helpers { entries, form, look_the_same }
+import ./fixtures { text_from, writing_of }
 import ./spacing
 
 const promised_ways: Str = embed "../shapes/promised_ways.txt"
@@ -13,6 +14,7 @@ test "a code spells out its card, in today's order or the older one" {
   expect spell(card.design.word) == "no" and spell(card.design.partner) == "on"
   expect card.design.tunings == [Tuning { way: 0, lean: 50 }, Tuning { way: 2, lean: 35 }]
   expect card.style == Style { pen: :brush, paper: :moss, has_hints: false }
+  expect card.writing == Writing()
 }
 
 fn card_from(word: Word, tunings: [Tuning], chosen: Style) -> Card {
@@ -33,6 +35,42 @@ test "a code that's cut short anywhere is refused" (
 ) {
   whole = write(card_from(word, tunings, chosen))
   for size in 0..whole.size { expect read(whole.first_bytes(size)) is none }
+}
+
+test "a code spells out its writing" {
+  text = "no-on-0.50-0.50-Hi.2C_you.0A.0AOne.0A.0AA.2DZ_.26_9.2E-quill-cream-hints"
+  card = read(text) else panic("the code is valid")
+  expect card.writing == writing_of("Hi, you", "", message: "One\n\nA-Z & 9.")
+  expect write(card) == text
+}
+
+fn expect_whole_or_nothing(card: Card) {
+  whole = write(card)
+  expect read(whole) == card and whole.percent_encode() == whole
+  for size in 0..whole.size { expect read(whole.first_bytes(size)) is none }
+}
+
+test "any writing reads back from its code, and never from part of it" (
+  word: Word,
+  first: List<u8>,
+  second: List<u8>,
+  lines: List<List<u8>>,
+) {
+  message = lines[..min(lines.size, 6)].map(line => text_from(line, 36)).join("\n")
+  written = writing_of(text_from(first, 30), text_from(second, 30), message: message)
+  expect_whole_or_nothing(Card { ..card_from(word, [], Style {}), writing: written })
+}
+
+test "writing that looks like part of a code is still just writing" {
+  text = each("quill-cream-hints", "-quill-cream-hints-", "0.50", "quill", ".0A", "-", "a&card.20b")
+  for written in [
+    writing_of(text, ""),
+    writing_of("", text),
+    writing_of("", "", message: text),
+    writing_of(text, text, message: "{text}\n\n{text}"),
+  ] {
+    expect_whole_or_nothing(Card { ..card_from([:n, :o], [], Style {}), writing: written })
+  }
 }
 
 test "a damaged code is refused" {
@@ -56,6 +94,19 @@ test "a damaged code is refused" {
     "no-on-0.50-0.101-quill-cream-hints",
     "no-on-0.50-0.50-crayon-cream-hints",
     "no-on-0.50-quill-cream-hints-0.50",
+    "no-on-0.50-0.50--quill-cream-hints",
+    "no-on-0.50-0.50-Hi-quill-cream-hints",
+    "no-on-0.50-0.50-Hi.0A-quill-cream-hints",
+    "no-on-0.50-0.50-Hi.0A.0-quill-cream-hints",
+    "no-on-0.50-0.50-Hi.3A.0A.0A-quill-cream-hints",
+    "no-on-0.50-0.50-Hi.FF.0A.0A-quill-cream-hints",
+    "no-on-0.50-0.50-Hi__you.0A.0A-quill-cream-hints",
+    "no-on-0.50-0.50-Hi.0A.0A-Hi.0A.0A-quill-cream-hints",
+    "no-on-0.50-Hi.0A.0A-quill-cream-hints",
+    "no-on-quill-cream-hints-0.50-0.50-Hi.0A.0A",
+    "no-on-0.50-0.50-{"W".repeat(31)}.0A.0A-quill-cream-hints",
+    "no-on-0.50-0.50-.0A.0A{"W".repeat(37)}-quill-cream-hints",
+    "no-on-0.50-0.50-.0A{".0Aa".repeat(7)}-quill-cream-hints",
   ] {
     expect read(text) is none
   }
