@@ -87,6 +87,16 @@ h2 {
   height: var(--specimen-height);
 }
 
+.panel {
+  display: grid;
+  gap: 0.875rem;
+  margin-top: 0.625rem;
+  padding: 0.875rem;
+  border: 1px solid var(--border);
+  border-radius: var(--radius);
+  background: var(--card);
+}
+
 .problem {
   color: var(--alarm);
   font-size: 0.875rem;
@@ -109,7 +119,7 @@ h2 {
     box-shadow: 0 0 0 0.75rem var(--desk);
   }
 
-  .stage ~ section :is(button, input) {
+  .stage ~ section :is(button, input, textarea) {
     scroll-margin-top: 32rem;
   }
 }

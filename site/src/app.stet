@@ -9,6 +9,7 @@ import ./page/shelf { Shelf }
 import ./page/stage { Stage }
 import ./page/studio
 import ./page/word_field { WordField }
+import ./page/writing_desk { WritingDesk }
 
 // No control saves, copies or keeps a card unless the studio has given it one. The exception is
 // the shelf's Undo.
@@ -32,6 +33,7 @@ view Page() {
     <div class="workshop">
       <Stage/>
       <Bench/>
+      <WritingDesk/>
       <Finish/>
       <Shelf/>
     </div>

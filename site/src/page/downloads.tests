@@ -83,7 +83,8 @@ fn is_ink(found: Str, ink: Str) -> Bool {
 // Compares one pixel in every 25, and returns how many of each part it found.
 fn expect_picture_of(card: Card, picture: Picture) -> Map<Part, Int> {
   drawn = Drawing.of(card)
-  (lettering, hints) = (drawn.lettering.map(Trail.of), drawn.hints.map(Trail.of))
+  (lettering, hints) =
+    ((drawn.lettering + drawn.greetings).map(Trail.of), drawn.hints.map(Trail.of))
   paper = card.style.paper
   var counts = Map<Part, Int>(), wrong = List<Text>()
   for row in 0..1260 {
@@ -123,6 +124,7 @@ test "the PNG is a picture of the card, with every pen" {
   set_time_limit(120s)
   text = each(
     "home-away-quill-cream-hints-0.50-2.20-0.50-1.85",
+    "home-away-0.50-0.50-0.50-0.50-Welcome.0AWe_missed_you_while_you_were.0AInside-marker-rose-hints",
     "ji-fy-brush-midnight-bare-1.70-0.35",
     "birthdaycake-unforgetting-marker-poppy-hints-0.0-1.9-2.18-0.27-1.36-2.45-0.54-1.63-2.72-0.81-1.90-2.100",
   )

@@ -1,13 +1,3 @@
-.panel {
-  display: grid;
-  gap: 0.875rem;
-  margin-top: 0.625rem;
-  padding: 0.875rem;
-  border: 1px solid var(--border);
-  border-radius: var(--radius);
-  background: var(--card);
-}
-
 .preview {
   display: none;
   width: 14rem;

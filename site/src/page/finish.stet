@@ -9,7 +9,7 @@ import ./studio
 
 pub view Finish() {
   <section class="finish" aria-labelledby="finish-title">
-    <h2 id="finish-title"><span class="step" aria-hidden="true">"4"</span>"Finish and save"</h2>
+    <h2 id="finish-title"><span class="step" aria-hidden="true">"5"</span>"Finish and save"</h2>
     <div class="panel">
       // On a phone, the card itself has been scrolled out of sight by now.
       <svg class="preview" viewBox="-370 -250 740 500" aria-hidden="true"><use href="#card"/></svg>

@@ -1,5 +1,5 @@
 import test_tabs { BrowserTab, becomes_true, css, open_tab, wait }
-import ./helpers { paths }
+import ./helpers { greeting_paths, paths }
 
 with test_tabs
 
@@ -9,7 +9,7 @@ fn attributes(svg: Str, name: Str) -> List<Text> {
 }
 
 fn card_paths(tab: BrowserTab) -> List<Text> {
-  paths(tab, "#card .hints") + paths(tab, "#card .lettering")
+  paths(tab, "#card .hints") + paths(tab, "#card .greetings") + paths(tab, "#card .lettering")
 }
 
 test "the pen, the paper and the corners can be changed" {
@@ -40,6 +40,28 @@ test "the SVG has the strokes and colors that are on the page, and is upright" {
   expect attributes(file.text(), "transform") == List.filled(2, "rotate(-35) scale(1 0.6)")
   expect attributes(file.text(), "stroke-width").last()
     == tab.attribute(css("#card .lettering path:last-child"), "stroke-width")
+}
+
+test "both SVGs and the shelf have both greetings, in the card's pen and ink" {
+  tab = open_tab("/")
+  tab.click("Save SVG")
+  tab.paste("First greeting", "Welcome")
+  tab.paste("Second greeting", "We missed you while you were")
+  tab.paste("Message", "Not on the front")
+  for button in ["Save SVG", "Save spinning SVG", "Keep on shelf"] { tab.click(button) }
+  greetings = greeting_paths("Welcome", "We missed you while you were")
+  expect paths(tab, "#card .greetings") == greetings
+    and paths(tab, ".shelf .greetings") == greetings
+  expect tab.attribute(css("#card .greetings"), "stroke") == "#23203a"
+  for file in tab.downloads()[1..] {
+    expect attributes(file.text(), "d") == card_paths(tab)
+    expect attributes(file.text(), "stroke") == ["#b5432e", "#b5432e", "#23203a"]
+  }
+
+  tab.type("First greeting", "")
+  tab.type("Second greeting", " ")
+  tab.click("Save SVG")
+  expect tab.downloads()[3].text() == tab.downloads()[0].text()
 }
 
 test "the spinning SVG rotates one drawing" {

@@ -1,4 +1,8 @@
-import test_tabs { BrowserTab, css }
+import test_tabs { BrowserTab, css, open_tab }
+import ../card/code
+import ../card/drawing { Card, Drawing }
+import ../card/fixtures { writing_of }
+import ../card/style { Pen }
 
 const ways_listing: Str = embed "../shapes/ways.txt"
 
@@ -25,4 +29,28 @@ pub fn leans(tab: BrowserTab) -> List<Text> {
     slider = "Lean of shape {i + 1}"
     if tab.is_visible(slider) { tab.value(slider) } else { "none" }
   })
+}
+
+pub const fields: List<Text> = ["First greeting", "Second greeting", "Message"]
+
+// What's in the three fields for writing.
+pub fn written(tab: BrowserTab) -> List<Text> { fields.map(field => tab.value(field)) }
+
+pub const birthday_message =
+  "Dear Mom,\n\nSixty years, and you still turn every day upside down.\nLove, Zoë & Sam"
+
+// A card for mom / wow, with both greetings and five lines inside.
+pub fn open_birthday_card() -> BrowserTab {
+  tab = open_tab("/")
+  tab.click("Type mom")
+  tab.paste("First greeting", "  Happy   60th, ")
+  tab.paste("Second greeting", "You’re 60 - well, well!")
+  tab.paste("Message", birthday_message)
+  tab
+}
+
+// The paths that the card on show should have for these greetings.
+pub fn greeting_paths(first: Str, second: Str, pen: Pen = :quill) -> List<Text> {
+  card = code.read("no-on-0.50-0.50-{pen.name}-cream-hints") else panic("the code is valid")
+  Drawing.of(Card { ..card, writing: writing_of(first, second) }).greetings.map(mark => mark.path)
 }

@@ -5,7 +5,7 @@ import ../shapes/alphabet
 import ../shapes/blend { blend }
 import ../shapes/fit { Fit }
 import ../shapes/geometry { Span, Stroke, turn }
-import ./helpers { leans, paths, readings }
+import ./helpers { birthday_message, leans, open_birthday_card, paths, readings, written }
 
 with test_tabs
 
@@ -23,6 +23,24 @@ test "a copied link opens the very same card, even straight after a change" {
   expect friend.value("Type a word") == "hello" and readings(friend) == ["hello", "alley"]
   expect paths(friend, "#card .lettering") == paths(tab, "#card .lettering")
   expect friend.attribute(css("#card .paper"), "fill") == "#1f4537"
+}
+
+test "a link brings back the writing, and is refused if it's cut where the writing starts or ends" {
+  tab = open_birthday_card()
+  tab.click("Copy link")
+  sent = tab.copied()?.cut('=').1 else panic("nothing was copied")
+  friend = open_tab("/?card={sent}", browser: "friend")
+  expect written(friend)
+    == ["Happy 60th,", "You're 60 - well, well!", birthday_message.replace("ë", "e")]
+  for part in ["#card .greetings", "#card .lettering"] {
+    expect paths(friend, part) == paths(tab, part)
+  }
+
+  for cut in [sent.cut_text("-Happy").0, sent.cut_text("-quill").0] {
+    friend.visit("/?card={cut}")
+    expect friend.is_visible("That link was damaged, so here's another card instead.")
+    expect readings(friend) == ["home", "away"] and written(friend) == ["", "", ""]
+  }
 }
 
 test "the card outlasts a reload" {
@@ -59,7 +77,9 @@ fn expect_link_and_shelf_to_show(sent: Str, shapes: [List<Stroke>]) {
   line = spacing.set_in_line(shapes)
   scale = min(1.3, 560.0 / Span.of(line).width())
   lettering = ink.marks(line, :quill, scale: scale).map(mark => mark.path)
-  expect paths(open_tab("/?card={sent}"), "#card .lettering") == lettering
+  linked = open_tab("/?card={sent}")
+  expect paths(linked, "#card .lettering") == lettering
+  expect written(linked) == ["", "", ""] and linked.count(css(".greetings")) == 0
 
   tab = open_tab("/")
   tab.store(:local, "shelf", "\{\"codes\":[\"{sent}\"]}")

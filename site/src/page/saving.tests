@@ -1,6 +1,6 @@
-// Nothing is saved, copied or kept while the word's field shows a mistake.
+// Nothing is saved, copied or kept while a field shows a mistake.
 import test_tabs { BrowserTab, becomes_true, css, open_tab, role, wait }
-import ./helpers { leans, paths, readings }
+import ./helpers { fields, greeting_paths, leans, paths, readings }
 
 with test_tabs
 
@@ -121,6 +121,43 @@ test "opening a kept card fills an empty field, and the card can be saved again"
   expect tab.value("Type a word") == "home" and note(tab) == ""
   tab.click("Save PNG")
   expect becomes_true(10s, () => file_names(tab) == ["home-away.png"])
+}
+
+const no_colon = "The pen can't draw “:”. Use only A to Z, digits and . , ! ? ' & - here."
+
+test "a mistake in a greeting blocks the buttons too, and the note names each field that's wrong" {
+  tab = open_tab("/")
+  tab.type("Lean of shape 2", "20")
+  tab.type("First greeting", "Hi :)")
+  expect tab.texts(css("#problem-first_greeting")) == [no_colon]
+  expect paths(tab, "#card .greetings") == greeting_paths("Hi", "")
+  expect note(tab) == "To save, fix the first greeting in step 4. {no_colon}"
+  expect_to_do_nothing(tab, buttons)
+
+  tab.press_in("Type a word", "!")
+  expect note(tab) == "To save, fix the word in step 1. The pen can't draw “!”. Use the letters A to Z. "
+    + "The card still says “home”. Also fix the first greeting in step 4. {no_colon}"
+  tab.type("First greeting", "Hi")
+  expect_to_do_nothing(tab, buttons)
+
+  tab.press_in("Type a word", "backspace")
+  expect note(tab) == "" and buttons.all(button => tab.is_enabled(button))
+  tab.click("Copy link")
+  expect (tab.copied() else "").ends_with("home-away-0.50-0.20-0.50-0.50-Hi.0A.0A-quill-cream-hints")
+}
+
+test "a mistake in any of the writing blocks the buttons, whatever is typed in the other fields" {
+  wrong = fields[each(0..3)]
+  tab = open_tab("/")
+  tab.type(wrong, ":")
+  for field in fields {
+    if field != wrong { tab.type(field, "a") }
+  }
+
+  tab.click("Type mom")
+  expect note(tab) == "To save, fix the {wrong.lower_ascii()} in step 4. {no_colon}"
+  expect tab.attribute(wrong, "aria-invalid") == "true"
+  expect_to_do_nothing(tab, buttons)
 }
 
 test "a refused partner blocks nothing" {

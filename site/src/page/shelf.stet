@@ -34,7 +34,7 @@ fn keep_card() {
   put(card, 0)
 }
 
-// Undo works whatever is in the word's field, since it puts back a card that was kept already.
+// Undo works whatever is in the fields, since it puts back a card that was kept already.
 action remove(card_code: Text, card: Card, name: Text) {
   overlap if running
 

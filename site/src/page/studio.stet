@@ -5,19 +5,23 @@ import ../card/drawing { Card, Drawing }
 import ../card/style { Style }
 import ../rules/design { Design, Lean, Tuning, WayIndex }
 import ../rules/drafts { Drafts }
+import ../rules/entries as typing { Entries }
 import ../rules/ranking { Suggestion }
 import ../rules/vocabulary
 import ../rules/words { Word, WordError }
+import ../rules/writing { Field, Writing }
 import ../shapes/ways
 import ./turntable
 
 var work = Drafts(linked_card()?.design else pair("home", "away"))
 var card_style = linked_card()?.style else Style {}
-pub live card = Card { design: @work.current, style: @card_style }
+pub var entries = Entries.of(linked_card()?.writing else Writing())
+pub live card = Card { design: @work.current, style: @card_style, writing: @entries.writing }
 
 // What's in the word's field. While that isn't a word, the card keeps the last one that was.
 pub var typed = words.spell(@card.design.word)
 pub live typing_problem = problem_with(@typed)
+pub live has_mistake = @typing_problem is not none or @entries.has_mistake()
 
 pub live word = @card.design.word
 pub live partner = @card.design.partner
@@ -40,12 +44,13 @@ fn suggest(word: Word) -> List<Suggestion> {
   ranking.rank(ways.strain_table, word, vocabulary.of_length(word.size))
 }
 
-// While the field shows a mistake, the card on show isn't one that was asked for.
+// While a field shows a mistake, the card on show isn't one that was asked for.
 pub fn card_to_save() -> Card? {
-  claim (result is none) == (@typing_problem is not none)
+  claim (result is none)
+    == (@typing_problem is not none or any field: Field { @entries.problem(field) is not none })
   claim if result is some(given) { given == @card }
 
-  if @typing_problem is none { @card } else { none }
+  if @has_mistake { none } else { @card }
 }
 
 pub fn type_word(text: Str) {
@@ -54,6 +59,11 @@ pub fn type_word(text: Str) {
   if new_word == @word { return }
   new_partner = @work.last_partner(new_word) else suggest(new_word)[0].partner
   _ = take_up(new_word, new_partner)
+}
+
+pub fn write(field: Field, text: Str) {
+  @entries.enter(field, text)
+  turntable.stop_spinning()
 }
 
 // Returns false, and changes nothing, if the partner's length isn't the word's.
@@ -70,6 +80,7 @@ pub fn open(other: Card) {
   @work.switch_to(other.design)
   @card_style = other.style
   @typed = words.spell(other.design.word)
+  @entries = Entries.of(other.writing)
   turntable.set_upright()
 }
 

@@ -1,0 +1,55 @@
+import test_tabs { css, open_tab, wait }
+import ./helpers { greeting_paths, leans, open_birthday_card, paths, written }
+
+with test_tabs
+
+test "the card has the greetings once they're tidied, and the fields stay as they were typed" {
+  tab = open_birthday_card()
+  expect paths(tab, "#card .greetings") == greeting_paths("Happy 60th,", "You're 60 - well, well!")
+  expect written(tab)[..2] == ["  Happy   60th, ", "You’re 60 - well, well!"]
+  expect tab.texts(css(".writing .problem")).join("") == ""
+}
+
+test "a 31st character is a mistake, and the card keeps 30" {
+  tab = open_tab("/")
+  tab.click("Brush")
+  tab.paste("Second greeting", "W".repeat(30))
+  tab.press_in("Second greeting", "W")
+  expect tab.texts(css("#problem-second_greeting"))
+    == ["A greeting has room for 30 characters at most."]
+  expect paths(tab, "#card .greetings") == greeting_paths("", "W".repeat(30), pen: :brush)
+  expect tab.value("Second greeting") == "W".repeat(31)
+}
+
+test "writing changes no tuning, strain or ranking" {
+  tab = open_tab("/")
+  tab.type("Lean of shape 2", "20")
+  before = tab.texts(css(".tile, .choice, figcaption"))
+  for field in helpers.fields { tab.type(field, "Hi") }
+  expect tab.texts(css(".tile, .choice, figcaption")) == before
+  expect leans(tab) == ["none", "20", "none", "50"]
+}
+
+test "the writing stays when the word, the partner or the tuning changes" {
+  tab = open_birthday_card()
+  (typed, drawn) = (written(tab), paths(tab, "#card .greetings"))
+  for button in [
+    "Type hello",
+    "Itself",
+    "Draw shape 2 in way 3",
+    "Reset shapes",
+    "Earlier tuning",
+  ] {
+    tab.click(button)
+    expect written(tab) == typed and paths(tab, "#card .greetings") == drawn
+  }
+}
+
+test "the address has the last good writing, and a reload brings it back" {
+  tab = open_tab("/")
+  tab.type("First greeting", "Hi :)")
+  tab.type("Message", "One\n\nTwo;")
+  wait(1s)
+  tab.reload()
+  expect written(tab) == ["Hi", "", "One\n\nTwo"] and tab.is_enabled("Copy link")
+}

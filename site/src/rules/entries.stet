@@ -1,0 +1,26 @@
+// What's in the three fields for writing, and the last good text of each.
+import ./writing { Field, Writing, WritingError }
+
+data Entry { typed: Text, problem: WritingError? = none }
+
+pub type Entries { pub readonly writing: Writing, by_field: [Entry; 3] }
+
+pub fn Entries.of(written: Writing) -> Entries {
+  Entries {
+    writing: written,
+    by_field: [
+      Entry { typed: written.first_greeting },
+      Entry { typed: written.second_greeting },
+      Entry { typed: written.message },
+    ],
+  }
+}
+
+pub fn Entries.typed(self, field: Field) -> Str { @by_field[Int(field)].typed }
+pub fn Entries.problem(self, field: Field) -> WritingError? { @by_field[Int(field)].problem }
+pub fn Entries.has_mistake(self) -> Bool { @by_field.any(entry => entry.problem is not none) }
+
+pub fn Entries.enter(edit self, field: Field, typed: Str) {
+  @by_field[Int(field)] = Entry { typed }
+  @writing.set(field, typed) catch problem { @by_field[Int(field)].problem = problem }
+}
