@@ -18,8 +18,16 @@ test "a mistake is explained, and the card keeps the last word that was typed on
   tab = open_tab("/")
   for (typed, kept, message) in [
     ("", "home", "Type at least 2 letters."),
-    ("thank you", "thank", "Use just one word, with no spaces."),
-    ("get\u{a0}well", "get", "Use just one word, with no spaces."),
+    (
+      "thank you",
+      "thank",
+      "Use just one word, with no spaces. Put the rest in a greeting, in step 4.",
+    ),
+    (
+      "get\u{a0}well",
+      "get",
+      "Use just one word, with no spaces. Put the rest in a greeting, in step 4.",
+    ),
     ("no1", "no", "The pen can't draw “1”. Use the letters A to Z."),
     ("congratulations", "congratulati", "A card has room for 12 letters at most."),
   ] {

@@ -25,7 +25,7 @@ pub fn note() -> Text {
   var mistakes = List<Text>()
   if studio.typing_problem is some(problem) {
     kept = "The card still says “{spell(studio.word)}”."
-    mistakes.push("the word in step 1. {word_field.explain(problem)} {kept}")
+    mistakes.push("the word in step 1. {word_field.advise(problem)} {kept}")
   }
 
   for field in Field.all {

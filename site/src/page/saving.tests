@@ -43,7 +43,10 @@ test "a note says what's wrong and which word the card has, to a screen reader t
   (typed, reason) = each(
     ("", "Type at least 2 letters. The card still says “home”."),
     ("x", "Type at least 2 letters. The card still says “home”."),
-    ("thank you", "Use just one word, with no spaces. The card still says “thank”."),
+    (
+      "thank you",
+      "Use just one word, with no spaces. Put the rest in a greeting, in step 4. The card still says “thank”.",
+    ),
     ("no1", "The pen can't draw “1”. Use the letters A to Z. The card still says “no”."),
     (
       "congratulations",
@@ -135,15 +138,18 @@ test "a mistake in a greeting blocks the buttons too, and the note names each fi
   expect_to_do_nothing(tab, buttons)
 
   tab.press_in("Type a word", "!")
-  expect note(tab) == "To save, fix the word in step 1. The pen can't draw “!”. Use the letters A to Z. "
-    + "The card still says “home”. Also fix the first greeting in step 4. {no_colon}"
+  expect note(tab)
+    == "To save, fix the word in step 1. The pen can't draw “!”. Use the letters A to Z. "
+      + "The card still says “home”. Also fix the first greeting in step 4. {no_colon}"
   tab.type("First greeting", "Hi")
   expect_to_do_nothing(tab, buttons)
 
   tab.press_in("Type a word", "backspace")
   expect note(tab) == "" and buttons.all(button => tab.is_enabled(button))
   tab.click("Copy link")
-  expect (tab.copied() else "").ends_with("home-away-0.50-0.20-0.50-0.50-Hi.0A.0A-quill-cream-hints")
+  expect (tab.copied() else "").ends_with(
+    "home-away-0.50-0.20-0.50-0.50-Hi.0A.0A-quill-cream-hints"
+  )
 }
 
 test "a mistake in any of the writing blocks the buttons, whatever is typed in the other fields" {

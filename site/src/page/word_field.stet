@@ -18,7 +18,7 @@ pub view WordField() {
       spellcheck="false"
     />
     <p id="word-problem" class="problem" role="status">
-      if studio.typing_problem is some(problem) { {explain(problem)} }
+      if studio.typing_problem is some(problem) { {advise(problem)} }
     </p>
     <div class="examples">
       "Or try"
@@ -29,6 +29,12 @@ pub view WordField() {
       }
     </div>
   </div>
+}
+
+// A phrase in the word's field is probably meant for a greeting.
+pub fn advise(problem: WordError) -> Text {
+  is_phrase = problem is :not_a_letter(character) and character.is_space()
+  if is_phrase { "{explain(problem)} Put the rest in a greeting, in step 4." } else { explain(problem) }
 }
 
 pub fn explain(problem: WordError) -> Text {
