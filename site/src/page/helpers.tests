@@ -54,3 +54,8 @@ pub fn greeting_paths(first: Str, second: Str, pen: Pen = :quill) -> List<Text> 
   card = code.read("no-on-0.50-0.50-{pen.name}-cream-hints") else panic("the code is valid")
   Drawing.of(Card { ..card, writing: writing_of(first, second) }).greetings.map(mark => mark.path)
 }
+
+// The paths of each line in the picture of the inside.
+pub fn inside_paths(tab: BrowserTab) -> List<List<Text>> {
+  List.filled_by(tab.count(css("#inside > g")), i => paths(tab, "#inside > g:nth-child({i + 1})"))
+}

@@ -5,7 +5,9 @@ import ../shapes/alphabet
 import ../shapes/blend { blend }
 import ../shapes/fit { Fit }
 import ../shapes/geometry { Span, Stroke, turn }
-import ./helpers { birthday_message, leans, open_birthday_card, paths, readings, written }
+import ./helpers {
+  birthday_message, inside_paths, leans, open_birthday_card, paths, readings, written,
+}
 
 with test_tabs
 
@@ -35,6 +37,8 @@ test "a link brings back the writing, and is refused if it's cut where the writi
   for part in ["#card .greetings", "#card .lettering"] {
     expect paths(friend, part) == paths(tab, part)
   }
+
+  expect inside_paths(friend).size == 5 and inside_paths(friend) == inside_paths(tab)
 
   for cut in [sent.cut_text("-Happy").0, sent.cut_text("-quill").0] {
     friend.visit("/?card={cut}")

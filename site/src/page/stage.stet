@@ -73,7 +73,7 @@ view TurningCard() {
     on.pointercancel={turntable.cancel(event)}
   >
     <g id="card" transform="rotate({@angle}) scale({@scale})">
-      <CardArt drawing={studio.drawing}/>
+      <g id="front"><CardArt drawing={studio.drawing}/></g>
     </g>
   </svg>
 }

@@ -16,11 +16,6 @@ small {
   align-items: start;
 }
 
-label {
-  display: inline;
-  margin-inline-end: 0.5rem;
-}
-
 input,
 textarea {
   display: block;
@@ -33,12 +28,37 @@ textarea {
   max-height: 16rem;
 }
 
+figure {
+  width: 100%;
+  max-width: 21rem;
+  margin: 0 auto;
+  text-align: center;
+}
+
+figure svg {
+  display: block;
+  width: 100%;
+  margin-bottom: 0.25rem;
+  background: #fff;
+  box-shadow: 0 1px 3px rgb(0 0 0 / 0.35);
+}
+
+.front {
+  display: none;
+  grid-column: 1 / -1;
+  width: 14rem;
+  margin-inline: auto;
+  filter: drop-shadow(0 1px 3px rgb(0 0 0 / 0.35));
+}
+
+@media (max-width: 60rem) {
+  .front {
+    display: block;
+  }
+}
+
 @media (max-width: 40rem) {
   .panel {
     grid-template-columns: minmax(0, 1fr);
-  }
-
-  small {
-    display: block;
   }
 }

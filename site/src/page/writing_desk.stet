@@ -1,6 +1,9 @@
 // The fields in which someone writes their greetings and their message.
+import ../card/inside
+import ../card/style { Pen }
 import ../rules/words
 import ../rules/writing { Field, WritingError, max_greeting, max_line, max_lines }
+import ./art { Ink }
 import ./studio
 
 pub view WritingDesk() {
@@ -12,7 +15,10 @@ pub view WritingDesk() {
     <div class="panel">
       <WritingField field={:first_greeting}/>
       <WritingField field={:second_greeting}/>
+      // On a phone, the card itself has been scrolled out of sight by now.
+      <svg class="front" viewBox="-350 -210 700 420" aria-hidden="true"><use href="#front"/></svg>
       <WritingField field={:message}/>
+      <Inside message={studio.card.writing.message} pen={studio.card.style.pen}/>
     </div>
   </section>
 }
@@ -60,6 +66,21 @@ view WritingField(field: Field) {
       if @problem is some(problem) { {explain(problem)} }
     </p>
   </div>
+}
+
+view Inside(message: Str, pen: Pen) {
+  live spoken = if message == "" { "It's blank." } else { writing.lines_of(message).join(" / ") }
+
+  <figure>
+    <svg viewBox="-350 -210 700 420" role="img" aria-label="Inside the card: {@spoken}">
+      <g id="inside" stroke={inside.ink_color}>
+        for i, marks in inside.lines(message, pen) key i {
+          <Ink marks={marks} pen={pen}/>
+        }
+      </g>
+    </svg>
+    <small>"Inside the card"</small>
+  </figure>
 }
 
 pub fn explain(problem: WritingError) -> Text {

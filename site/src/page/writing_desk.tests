@@ -1,5 +1,5 @@
 import test_tabs { css, open_tab, wait }
-import ./helpers { greeting_paths, leans, open_birthday_card, paths, written }
+import ./helpers { greeting_paths, inside_paths, leans, open_birthday_card, paths, written }
 
 with test_tabs
 
@@ -19,6 +19,56 @@ test "a 31st character is a mistake, and the card keeps 30" {
     == ["A greeting has room for 30 characters at most."]
   expect paths(tab, "#card .greetings") == greeting_paths("", "W".repeat(30), pen: :brush)
   expect tab.value("Second greeting") == "W".repeat(31)
+}
+
+fn paths_for(lines: [Str], pen: Pen) -> List<List<Text>> {
+  inside.lines(lines.join("\n"), pen).map(marks => marks.map(mark => mark.path))
+}
+
+test "the inside shows the message's lines in the card's pen, and keeps six when a seventh is typed" {
+  tab = open_birthday_card()
+  tab.click("Marker")
+  five = [
+    "Dear Mom,",
+    "",
+    "Sixty years, and you still turn",
+    "every day upside down.",
+    "Love, Zoe & Sam",
+  ]
+  expect inside_paths(tab) == paths_for(five, :marker)
+  expect tab.attribute(css(".writing figure svg"), "aria-label")
+    == "Inside the card: {five.join(" / ")}"
+
+  tab.paste("Message", "\nxo")
+  expect tab.texts(css("#problem-message")).join("") == ""
+  tab.paste("Message", "\nxo")
+  expect tab.texts(css("#problem-message"))
+    == ["There's room for 6 lines, counting blank ones and those that wrap."]
+  expect inside_paths(tab) == paths_for(five + ["xo"], :marker)
+}
+
+test "36 characters fit on one line, and 37 are a mistake" {
+  tab = open_tab("/")
+  expect inside_paths(tab).is_empty()
+  tab.paste("Message", "W".repeat(36))
+  tab.press_in("Message", "W")
+  expect tab.texts(css("#problem-message"))
+    == ["A line has room for 36 characters, and can only break at a space."]
+  expect tab.count(css("#inside > g")) == 1 and tab.count(css("#inside path")) == 4 * 36
+}
+
+test "the longest writing and its mistakes fit a phone" {
+  set_time_limit(120s)
+  tab = open_tab("/")
+  tab.resize(390, 800)
+  for field in helpers.fields {
+    tab.paste(field, "W".repeat(30))
+    tab.paste(field, "W".repeat(300))
+  }
+
+  tab.paste("Type a word", "m".repeat(8))
+  expect tab.count(css(".writing .problem:not(:empty)")) == 3
+  expect not tab.overflows_horizontally(css("html"))
 }
 
 test "writing changes no tuning, strain or ranking" {
