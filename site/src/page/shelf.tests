@@ -1,5 +1,7 @@
 import test_tabs { BrowserTab, css, open_tab, wait }
-import ./helpers { leans, paths, readings }
+import ./helpers {
+  greeting_paths, inside_paths, leans, open_birthday_card, paths, readings, written,
+}
 
 with test_tabs
 
@@ -96,4 +98,74 @@ test "a card that was kept under its older code isn't kept twice, and can be rem
   expect names(tab).is_empty()
   tab.click("Undo")
   expect names(tab) == ["home / away"] and tab.is_visible("On your shelf")
+}
+
+// The shelf has the newest card first.
+fn open_kept(tab: BrowserTab, place: Int) {
+  tab.click(css(".shelf li:nth-child({place}) .picture"))
+}
+
+fn open_with_two_welcomes() -> BrowserTab {
+  tab = open_tab("/")
+  for greeting in ["Welcome", "Welcome!"] {
+    tab.type("First greeting", greeting)
+    tab.click("Keep on shelf")
+  }
+
+  tab
+}
+
+test "cards that differ only in writing are both kept, and Undo brings back what one replaces" {
+  tab = open_with_two_welcomes()
+  expect names(tab) == ["home / away", "home / away"]
+  tab.type("Type a word", "mom")
+  tab.type("Message", "See you soon")
+  expect written(tab) == ["Welcome!", "", "See you soon"]
+  open_kept(tab, 2)
+  expect written(tab) == ["Welcome", "", ""] and inside_paths(tab).is_empty()
+  tab.click("Undo")
+  expect written(tab) == ["Welcome!", "", "See you soon"] and readings(tab) == ["home", "away"]
+  expect paths(tab, "#card .greetings") == greeting_paths("Welcome!", "")
+  expect not tab.is_visible("Undo")
+}
+
+test "a kept card brings back all of its writing, and another message makes another card" {
+  tab = open_birthday_card()
+  tab.click("Keep on shelf")
+  later = open_tab("/")
+  later.click("Open mom / wow")
+  expect paths(later, "#card .greetings") == paths(tab, "#card .greetings")
+  expect inside_paths(later) == inside_paths(tab) and later.is_visible("On your shelf")
+  later.press_in("Message", "!")
+  later.click("Keep on shelf")
+  expect names(later) == ["mom / wow", "mom / wow"]
+}
+
+test "Undo is offered only for writing that would be lost, and waits while other cards are opened" {
+  tab = open_with_two_welcomes()
+  open_kept(tab, 1)
+  open_kept(tab, 2)
+  expect not tab.is_visible("Undo")
+
+  tab.type("Second greeting", "Hi :)")
+  open_kept(tab, 2)
+  expect written(tab) == ["Welcome", "", ""] and tab.is_enabled("Copy link")
+  wait(5m)
+  open_kept(tab, 1)
+  tab.click("Undo")
+  expect written(tab) == ["Welcome", "Hi :)", ""] and tab.is_disabled("Copy link")
+  expect paths(tab, "#card .greetings") == greeting_paths("Welcome", "Hi")
+}
+
+test "Undo brings back writing from before a reload, and doesn't lose what was typed meanwhile" {
+  tab = open_with_two_welcomes()
+  tab.type("Message", "Earlier")
+  wait(1s)
+  tab.reload()
+  open_kept(tab, 2)
+  tab.type("Message", "Later")
+  tab.click("Undo")
+  expect written(tab) == ["Welcome!", "", "Earlier"]
+  tab.click("Undo")
+  expect written(tab) == ["Welcome", "", "Later"]
 }

@@ -1,5 +1,6 @@
 // The card that's being worked on.
 import router
+import widgets/toasts
 import ../card/code
 import ../card/drawing { Card, Drawing }
 import ../card/style { Style }
@@ -22,6 +23,9 @@ pub live card = Card { design: @work.current, style: @card_style, writing: @entr
 pub var typed = words.spell(@card.design.word)
 pub live typing_problem = problem_with(@typed)
 pub live has_mistake = @typing_problem is not none or @entries.has_mistake()
+
+// Writing that's just as a kept card has it can be had again from the shelf.
+var is_writing_from_shelf = false
 
 pub live word = @card.design.word
 pub live partner = @card.design.partner
@@ -63,6 +67,7 @@ pub fn type_word(text: Str) {
 
 pub fn write(field: Field, text: Str) {
   @entries.enter(field, text)
+  @is_writing_from_shelf = false
   turntable.stop_spinning()
 }
 
@@ -80,8 +85,22 @@ pub fn open(other: Card) {
   @work.switch_to(other.design)
   @card_style = other.style
   @typed = words.spell(other.design.word)
-  @entries = Entries.of(other.writing)
+  replace_writing(Entries.of(other.writing), is_from_shelf: true)
   turntable.set_upright()
+}
+
+fn replace_writing(next: Entries, is_from_shelf: Bool = false) {
+  if not @is_writing_from_shelf and @entries.loses_text_to(next) { offer_undo(copy @entries) }
+  (@entries, @is_writing_from_shelf) = (next, is_from_shelf)
+}
+
+// The notice has the only copy of that writing, so it stays until it's dismissed.
+action offer_undo(replaced: Entries) {
+  overlap if running
+
+  if await toasts.show_with_button("Your writing was replaced.", "Undo", duration: 0s) {
+    replace_writing(replaced)
+  }
 }
 
 pub fn set_lean(position: Size, lean: Lean) {

@@ -24,3 +24,11 @@ pub fn Entries.enter(edit self, field: Field, typed: Str) {
   @by_field[Int(field)] = Entry { typed }
   @writing.set(field, typed) catch problem { @by_field[Int(field)].problem = problem }
 }
+
+// Whether some field has text, or a mistake, that it wouldn't have with the other's in its place.
+pub fn Entries.loses_text_to(self, other: Entries) -> Bool {
+  Field.all.any(field => {
+    (mine, theirs) = (@writing.text(field), other.writing.text(field))
+    @problem(field) is not none or (mine != "" and mine != theirs)
+  })
+}
