@@ -143,3 +143,22 @@ h2 {
     order: -1;
   }
 }
+
+/* On paper there's only the sheet of page/printing.stet. With no margin, the page's middle is the
+   paper's, and the browser has no room for its own header and footer. */
+@page {
+  size: landscape;
+  margin: 0;
+}
+
+@media print {
+  html,
+  body {
+    color-scheme: light;
+    background: none;
+  }
+
+  body > :not(.sheet) {
+    display: none !important;
+  }
+}

@@ -5,15 +5,17 @@ import widgets/tooltips
 import ./page/bench { Bench }
 import ./page/finish { Finish }
 import ./page/partners { Partners }
+import ./page/printing { Sheet }
 import ./page/shelf { Shelf }
 import ./page/stage { Stage }
 import ./page/studio
 import ./page/word_field { WordField }
 import ./page/writing_desk { WritingDesk }
 
-// No control saves, copies or keeps a card unless the studio has given it one. The exception is
-// the shelf's Undo.
+// No control saves, prints, copies or keeps a card unless the studio has given it one. The
+// exception is the shelf's Undo.
 claim before Files.download(_) { studio.card_to_save returned some(_) }
+claim before Window.print() { studio.card_to_save returned some(_) }
 claim before Clipboard.write(_) { studio.card_to_save returned some(_) }
 
 claim before shelf.put(card, _) {
@@ -40,4 +42,5 @@ view Page() {
     <toasts.ToastList/>
     <tooltips.Tooltips/>
   </main>
+  <Sheet/>
 }

@@ -3,6 +3,7 @@ import icons { Icon }
 import ../card/style { Paper, Pen, Style }
 import ./downloads
 import ./link
+import ./printing { PrintButton }
 import ./save_button { SaveButton, SaveProblem }
 import ./shelf { KeepButton }
 import ./studio
@@ -23,6 +24,7 @@ pub view Finish() {
           </SaveButton>
           <SaveButton on.click={downloads.save_svg()}>"Save SVG"</SaveButton>
           <SaveButton on.click={downloads.save_spinning_svg()}>"Save spinning SVG"</SaveButton>
+          <PrintButton/>
           <SaveButton on.click={link.copy_link()}><Icon name={icons.link}/>"Copy link"</SaveButton>
           <KeepButton/>
         </div>

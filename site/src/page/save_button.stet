@@ -1,4 +1,4 @@
-// The buttons that save, copy or keep the card, and the note that says why they're unavailable.
+// The buttons that save, print, copy or keep the card, and the note that says why they're unavailable.
 import ../rules/words { spell }
 import ../rules/writing { Field }
 import ./studio

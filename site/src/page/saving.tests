@@ -5,7 +5,7 @@ import ./helpers { fields, greeting_paths, leans, paths, readings }
 with test_tabs
 
 const buttons: List<Text> = [
-  "Save PNG", "Save SVG", "Save spinning SVG", "Copy link", "Keep on shelf",
+  "Save PNG", "Save SVG", "Save spinning SVG", "Print card", "Copy link", "Keep on shelf",
 ]
 
 fn note(tab: BrowserTab) -> Text { tab.texts(css("#save-problem")).join("") }
@@ -119,7 +119,7 @@ test "opening a kept card fills an empty field, and the card can be saved again"
   tab = open_tab("/")
   tab.click("Keep on shelf")
   tab.type("Type a word", "")
-  expect_to_do_nothing(tab, buttons[..4])
+  expect_to_do_nothing(tab, buttons[..5])
   tab.click("Open home / away")
   expect tab.value("Type a word") == "home" and note(tab) == ""
   tab.click("Save PNG")
