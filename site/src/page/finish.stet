@@ -3,7 +3,7 @@ import icons { Icon }
 import ../card/style { Paper, Pen, Style }
 import ./downloads
 import ./link
-import ./printing { PrintButton }
+import ./printing { FoldingGuide, PrintButton }
 import ./save_button { SaveButton, SaveProblem }
 import ./shelf { KeepButton }
 import ./studio
@@ -29,6 +29,7 @@ pub view Finish() {
           <KeepButton/>
         </div>
       </div>
+      <FoldingGuide/>
     </div>
   </section>
 }

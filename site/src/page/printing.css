@@ -13,7 +13,7 @@ p {
   color: #000;
 }
 
-svg {
+.sheet svg {
   position: fixed;
 }
 
@@ -41,4 +41,46 @@ svg {
 .inside {
   top: 9mm;
   left: 9mm;
+}
+
+ol {
+  display: grid;
+  grid-template-columns: repeat(auto-fit, minmax(14rem, 1fr));
+  gap: 0.5rem 1rem;
+  margin: 0;
+  padding: 0.875rem 0 0;
+  border-top: 1px solid var(--border);
+  color: var(--muted-foreground);
+  font-size: 0.8125rem;
+}
+
+li {
+  display: flex;
+  align-items: center;
+  gap: 0.625rem;
+  margin: 0;
+}
+
+.fold {
+  flex: none;
+  width: 4.5rem;
+  fill: #fff;
+  stroke: #77716a;
+  stroke-width: 0.6;
+}
+
+.behind {
+  fill: #ddd6c9;
+  stroke: none;
+}
+
+.crease {
+  stroke: var(--primary);
+  stroke-width: 1.2;
+  stroke-dasharray: 3 2;
+}
+
+.face {
+  fill: var(--primary);
+  stroke: none;
 }

@@ -11,6 +11,39 @@ pub view PrintButton() {
   <SaveButton on.click={print_card()}><Icon name={icons.printer}/>"Print card"</SaveButton>
 }
 
+// In each picture the shaded part goes behind, and the small rectangle is the card's front.
+pub view FoldingGuide() {
+  <ol aria-label="How to fold it">
+    <li>
+      <svg class="fold" viewBox="-1 -1 62 44" aria-hidden="true">
+        <rect width="60" height="42"/>
+        <rect class="behind" width="30" height="42"/>
+        <path class="crease" d="M30 0V42"/>
+        <path d="M8 8H22M6 11H24M10 14H20"/>
+        <rect class="face" x="33" y="25" width="24" height="14" rx="1"/>
+      </svg>
+      "Print it, and fold the left half behind."
+    </li>
+    <li>
+      <svg class="fold" viewBox="-1 -1 62 44" aria-hidden="true">
+        <rect x="15" width="30" height="42"/>
+        <rect class="behind" x="15" width="30" height="21"/>
+        <path class="crease" d="M15 21H45"/>
+        <rect class="face" x="18" y="25" width="24" height="14" rx="1"/>
+      </svg>
+      "Then fold the top half behind."
+    </li>
+    <li>
+      <svg class="fold" viewBox="-1 -1 62 44" aria-hidden="true">
+        <rect x="15" y="14" width="30" height="21"/>
+        <path d="M22 28H38M25 31H35"/>
+        <path class="face" d="M15 14H45L49 25H11Z"/>
+      </svg>
+      "Lift the front to read the message."
+    </li>
+  </ol>
+}
+
 // This is always there, though only paper shows it, so the browser's own Print gives it too. Both
 // pictures are a <use> of the very elements that the page shows.
 pub view Sheet() {

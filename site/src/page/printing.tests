@@ -1,4 +1,4 @@
-import test_tabs { BoundingBox, BrowserTab, css }
+import test_tabs { BoundingBox, BrowserTab, css, open_tab }
 import ./helpers { open_birthday_card }
 
 with test_tabs
@@ -55,4 +55,13 @@ test "during a mistake in any field, the browser prints only the note" {
   tab.set_printing(true)
   expect note.starts_with("To save, fix the") and printed_text(tab) == note
   expect tab.count(css(".sheet svg")) == 0
+}
+
+test "the page shows how to fold the sheet" {
+  tab = open_tab("/")
+  expect tab.texts(css(".finish li")) == [
+    "Print it, and fold the left half behind.",
+    "Then fold the top half behind.",
+    "Lift the front to read the message.",
+  ]
 }
