@@ -3,6 +3,7 @@
 
 Each view of the card is compared with the saved PNG, whose own pixels are checked by
 site/src/page/downloads.tests. A view has to match it the right way up, and no other way.
+The printed sheet is checked by sheet.py.
 """
 
 import base64
@@ -18,6 +19,7 @@ from pathlib import Path
 
 sys.dont_write_bytecode = True
 import chromium
+import sheet
 from chromium import Tab
 
 UPRIGHT, TURNED = (1, 1), (-1, -1)
@@ -32,6 +34,10 @@ def as_address(kind, contents):
 class Judge:
     def __init__(self, browser):
         self.tab, self.failures = Tab(browser, "about:blank"), 0
+
+    def report(self, is_right, what):
+        self.failures += not is_right
+        print(f"{'ok' if is_right else 'FAILED'}: {what}")
 
     def expect(self, name, tab, selector, size, reference, zoom, pose):
         """Looks at the middle of an element, where `reference` should be, `zoom` times its size."""
@@ -49,9 +55,8 @@ class Judge:
 
         wrong = {each: self.tab.run(COMPARE, shot, reference, *placing, each) for each in POSES}
         is_right = [each for each in POSES if wrong[each] == 0] == [pose]
-        self.failures += not is_right
         counts = ", ".join(f"{wrong[each]} if {POSES[each]}" for each in POSES)
-        print(f"{'ok' if is_right else 'FAILED'}: {name} is {POSES[pose]}. Wrong pixels: {counts}")
+        self.report(is_right, f"{name} is {POSES[pose]}. Wrong pixels: {counts}")
 
     def expect_card(self, name, tab, selector, png, pose):
         """Looks at the card in an <svg>, short of its rounded corners."""
@@ -118,8 +123,10 @@ def check_page(judge, tab, downloads):
 
 
 def check_shelf(judge, tab, png):
+    count = "() => document.querySelectorAll('.picture').length"
+    earlier = tab.run(count)
     tab.click("Keep on shelf")
-    tab.wait_for(".picture svg")
+    chromium.wait_for("the kept card", lambda: tab.run(count) > earlier)
     judge.expect_card("a kept card", tab, ".picture svg", png, UPRIGHT)
     box = tab.box(".picture svg")
     tab.call("Input.dispatchMouseEvent", type="mouseMoved", x=box["x"] + 20, y=box["y"] + 20)
@@ -171,8 +178,19 @@ def main():
 
             print("On a phone, in dark mode:")
             link = "?card=home-away-brush-midnight-hints-0.50-0.30-0.50-0.65"
-            tab = Tab(browser, home + link, width=390, height=2400, scheme="dark")
+            tab = Tab(browser, home + link, width=390, height=3200, scheme="dark")
             check_page(judge, tab, downloads)
+
+            print("With greetings:")
+            writing = "Welcome.0AWe_missed_you_while_you_were.0ANot_on_the_front"
+            link = f"?card=home-away-0.50-0.50-0.50-0.50-{writing}-quill-rose-hints"
+            tab = Tab(browser, home + link)
+            png = check_page(judge, tab, downloads)
+            check_shelf(judge, tab, png)
+            check_files(judge, tab, downloads, png)
+
+            print("On paper:")
+            sheet.check(judge, browser, home)
 
     return 1 if judge.failures else 0
 
