@@ -8,7 +8,7 @@ import ../shapes/geometry { Point, Span, Stroke }
 import ../shapes/plain_hand
 import ../shapes/ways
 import ./ink { Mark, Trail }
-import ./room { Reach, scale_to_fit }
+import ./room { Reach, fits, is_modest, scale_to_fit }
 import ./spacing
 import ./style { Pen, Style }
 
@@ -27,6 +27,13 @@ const greeting_middle = Point { x: 0, y: -114 }
 const room_for_greeting = Reach { across: 305, down: 27 }
 const room_between_greetings = Reach { across: 330, down: 82 }
 const largest_greeting_scale = 0.235
+
+// There's bare paper between the strips and the lettering's room, and inside the border.
+claim -greeting_middle.y - room_for_greeting.down >= room_between_greetings.down + 4.0
+claim -greeting_middle.y + room_for_greeting.down <= height / 2.0 - border_inset - 4.0
+
+claim max(room_for_greeting.across, room_between_greetings.across)
+  <= width / 2.0 - border_inset - 4.0
 
 const room_between_hints = Reach { across: 330, down: 143 }
 
@@ -52,6 +59,15 @@ pub fn Drawing.of(card: Card) -> Drawing {
 }
 
 fn lettering_scale(card: Card, line: [Stroke]) -> F64 {
+  claim if card.writing.has_greeting() and is_modest(line) and scale_for(line) > 0.0 {
+    fits(line, card.style.pen, result, room_between_greetings)
+  }
+
+  // With no greeting it has its usual size, unless that would touch a corner word.
+  claim if touches_a_hint(card, line, scale_for(line)) returns touches {
+    card.writing.has_greeting() or touches or identical(result, scale_for(line))
+  }
+
   (pen, usual) = (card.style.pen, scale_for(line))
   if card.writing.has_greeting() {
     return scale_to_fit(line, pen, room_between_greetings, usual)
@@ -117,6 +133,10 @@ fn greetings(written: Writing, pen: Pen) -> List<Mark> {
 }
 
 fn greeting(line: [Stroke], pen: Pen, middle: Point) -> List<Mark> {
+  spec used = scale_to_fit(line, pen, room_for_greeting, largest_greeting_scale)
+  claim identical(result, ink.marks(line, pen, scale: used, at: middle))
+  claim if is_modest(line) { fits(line, pen, used, room_for_greeting) }
+
   scale = scale_to_fit(line, pen, room_for_greeting, largest_greeting_scale)
   ink.marks(line, pen, scale: scale, at: middle)
 }

@@ -16,7 +16,9 @@ const drawable = "ABCDEFGHIJKLMNOPQRSTUVWXYZabcdefghijklmnopqrstuvwxyz0123456789
 
 // Turns generated numbers into at most `limit` characters that the pen can draw.
 pub fn text_from(picks: [u8], limit: Size) -> Text {
-  picks[..min(picks.size, limit)].map(pick => "{Char(drawable[Int(pick) % drawable.size])}").join("")
+  picks[..min(picks.size, limit)]
+    .map(pick => "{Char(drawable[Int(pick) % drawable.size])}")
+    .join("")
 }
 
 // The points that steer a mark's path, which stays among them.

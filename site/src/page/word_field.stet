@@ -34,7 +34,11 @@ pub view WordField() {
 // A phrase in the word's field is probably meant for a greeting.
 pub fn advise(problem: WordError) -> Text {
   is_phrase = problem is :not_a_letter(character) and character.is_space()
-  if is_phrase { "{explain(problem)} Put the rest in a greeting, in step 4." } else { explain(problem) }
+  if is_phrase {
+    "{explain(problem)} Put the rest in a greeting, in step 4."
+  } else {
+    explain(problem)
+  }
 }
 
 pub fn explain(problem: WordError) -> Text {

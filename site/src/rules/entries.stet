@@ -6,6 +6,9 @@ data Entry { typed: Text, problem: WritingError? = none }
 pub type Entries { pub readonly writing: Writing, by_field: [Entry; 3] }
 
 pub fn Entries.of(written: Writing) -> Entries {
+  claim result.writing == written and not result.has_mistake()
+  claim every field: Field { result.typed(field) == written.text(field) }
+
   Entries {
     writing: written,
     by_field: [
@@ -21,6 +24,19 @@ pub fn Entries.problem(self, field: Field) -> WritingError? { @by_field[Int(fiel
 pub fn Entries.has_mistake(self) -> Bool { @by_field.any(entry => entry.problem is not none) }
 
 pub fn Entries.enter(edit self, field: Field, typed: Str) {
+  claim @typed(field) == typed
+
+  // A mistake leaves the card with its last good text.
+  claim if @problem(field) is not none { @writing == old @writing }
+
+  // It neither changes another field nor clears that one's mistake.
+  claim every other: Field {
+    other == field
+      or (@typed(other) == old @typed(other)
+        and @problem(other) == old @problem(other)
+        and @writing.text(other) == old @writing.text(other))
+  }
+
   @by_field[Int(field)] = Entry { typed }
   @writing.set(field, typed) catch problem { @by_field[Int(field)].problem = problem }
 }

@@ -22,6 +22,7 @@ pub type Writing {
   // This has only the line breaks that were typed.
   pub readonly message: Text = "",
 }
+  claim @first_greeting.size <= max_greeting and @second_greeting.size <= max_greeting
 
 pub fn Writing.new() -> Writing { Writing {} }
 
@@ -37,6 +38,9 @@ pub fn Writing.has_greeting(self) -> Bool { @first_greeting != "" or @second_gre
 
 // A mistake leaves the writing as it was.
 pub fn Writing.set(edit self, field: Field, typed: Str) {
+  claim if fails { identical(self, old self) }
+  claim every other: Field { other == field or @text(other) == old @text(other) }
+
   match field {
     :first_greeting => @first_greeting = parse_greeting(typed)
     :second_greeting => @second_greeting = parse_greeting(typed)
@@ -51,6 +55,10 @@ fn parse_greeting(typed: Str) -> Text {
 }
 
 fn parse_message(typed: Str) -> Text {
+  claim if succeeds and lines_of(result) returns inside {
+    inside.size <= max_lines and every line in inside { line.size <= max_line }
+  }
+
   var tidied = List<Text>()
   for line in typed.split('\n') { tidied.push(tidy(line)) }
   message: Text = tidied.join("\n").trim()
@@ -92,6 +100,17 @@ pub fn lines_of(message: Str) -> List<Text> {
 
 // Shares out the runs of one typed line. A run that's too long gets a line to itself.
 fn wrap(runs: [Str]) -> List<List<Str>> {
+  // No run is lost, split or moved.
+  claim result.flat_map(line => line) == runs
+
+  // Each line fits, and couldn't have taken the next run.
+  claim every line in result { line.size == 1 or width(line) <= max_line }
+  claim every i in 1..result.size {
+    result[i - 1].size > 0
+      and result[i].size > 0
+      and width(result[i - 1]) + 1 + result[i][0].size > max_line
+  }
+
   var lines = List<List<Str>>(), line = List<Str>()
   for run in runs {
     if not line.is_empty() and width(line) + 1 + run.size > max_line {

@@ -7,15 +7,20 @@ import ./ways
 
 pub fn upright(design: Design) -> List<Letter> {
   pairs = design.pairs()
-  List.filled_by(pairs.size, i => seen_as(pairs[i].upright, ways.shape(pairs[i], design.tunings[i])))
+  List.filled_by(
+    pairs.size,
+    i => seen_as(pairs[i].upright, ways.shape(pairs[i], design.tunings[i])),
+  )
 }
 
 // Turned over, the last shape is read first.
 pub fn turned(design: Design) -> List<Letter> {
   pairs = design.pairs()
-  List.filled_by(pairs.size, i => {
-    seen_as(pairs[i].turned, geometry.turn(ways.shape(pairs[i], design.tunings[i])))
-  }).reversed()
+  List
+    .filled_by(pairs.size, i => {
+      seen_as(pairs[i].turned, geometry.turn(ways.shape(pairs[i], design.tunings[i])))
+    })
+    .reversed()
 }
 
 fn seen_as(intended: Letter, strokes: [Stroke]) -> Letter {
