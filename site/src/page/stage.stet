@@ -1,12 +1,15 @@
 // The table that the card lies on. The view from across it is a <use> of the very same elements.
 import icons { Icon }
 import ../rules/words { spell }
-import ../shapes/glance
+import ../shapes/glance { Glance }
 import ./art { CardArt }
 import ./studio
 import ./turntable
 
 const room_to_turn = 490.0
+
+live design = studio.card.design
+live at_a_glance = Glance.of(@design)
 
 pub view Stage() {
   live is_turned = turntable.motion.is_turned()
@@ -42,9 +45,8 @@ pub view Stage() {
 }
 
 view Caption(opening: Str, is_turned: Bool) {
-  live design = studio.card.design
   live meant = spell(if is_turned { @design.partner } else { @design.word })
-  live seen = spell(if is_turned { glance.turned(@design) } else { glance.upright(@design) })
+  live seen = spell(if is_turned { @at_a_glance.turned } else { @at_a_glance.upright })
 
   <figcaption>
     if @seen == @meant {

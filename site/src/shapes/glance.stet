@@ -5,22 +5,19 @@ import ./geometry { Stroke }
 import ./reader
 import ./ways
 
-pub fn upright(design: Design) -> List<Letter> {
-  pairs = design.pairs()
-  List.filled_by(
-    pairs.size,
-    i => seen_as(pairs[i].upright, ways.shape(pairs[i], design.tunings[i])),
-  )
-}
+pub data Glance { upright: List<Letter> = [], turned: List<Letter> = [] }
 
-// Turned over, the last shape is read first.
-pub fn turned(design: Design) -> List<Letter> {
-  pairs = design.pairs()
-  List
-    .filled_by(pairs.size, i => {
-      seen_as(pairs[i].turned, geometry.turn(ways.shape(pairs[i], design.tunings[i])))
-    })
-    .reversed()
+pub fn Glance.of(design: Design) -> Glance {
+  var seen = Glance {}
+  for i, pair in design.pairs() {
+    shape = ways.shape(pair, design.tunings[i])
+    seen.upright.push(seen_as(pair.upright, shape))
+
+    // Turned over, the last shape is read first.
+    seen.turned.insert(0, seen_as(pair.turned, geometry.turn(shape)))
+  }
+
+  seen
 }
 
 fn seen_as(intended: Letter, strokes: [Stroke]) -> Letter {
