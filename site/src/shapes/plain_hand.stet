@@ -1,6 +1,6 @@
 // Writes a line of ordinary text in strokes. plain_hand.txt is read at build time.
 import ./alphabet
-import ./geometry { Span, Stroke }
+import ./geometry { Point, Span, Stroke }
 
 const listing: Str = embed "plain_hand.txt"
 
@@ -12,7 +12,10 @@ const characters: Map<u8, List<Stroke>> = Map.of(
 
 fn parse_character(path: Str) -> List<Stroke> {
   strokes = path.split('M').list()[1..].map(alphabet.parse_stroke)
-  geometry.shift(strokes, -Span.of(strokes).left)
+  left = Span.of(strokes).left
+
+  // Short numbers keep the page's download small.
+  geometry.move_points(strokes, it => Point { x: (it.x - left).round_to(1), y: it.y.round_to(1) })
 }
 
 // These are measured from the middle of the pen, which is up to 24 wide.
