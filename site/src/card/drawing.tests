@@ -216,3 +216,16 @@ test "with no greeting, the lettering shrinks only if it would touch a corner wo
 
   expect shrunk > 0
 }
+
+test "with no greeting, any lettering is clear of the border and the corner words" (
+  steps: List<(Pair, Tuning)>,
+  pen: Pen,
+) {
+  word = Word.of(steps.map(step => step.0.upright)) else return
+  var design = Design.of(word, steps.map(step => step.0.turned)) else panic("same length")
+  for position, step in steps { design.tune(position, step.1) }
+  drawn = Drawing.of(Card { design, style: Style { pen } })
+  box = bounds(drawn.lettering, pen)
+  expect max(-box.left, box.right) < 333.0 and max(-box.top, box.bottom) < 192.5
+  expect gap(drawn.lettering, drawn.hints, pen) > 0.0
+}
