@@ -15,7 +15,7 @@ It's written in Stet, whose pages are experimental. It has only been tried in Ch
 ticket asks both that they never touch, and that such a card is drawn exactly as before. Those clash
 for one shape, the third way of k with t, whose hairline can reach a descender in the corner, as in
 `?card=keep-mmmt-2.66-0.50-0.50-0.50-marker-cream-hints`. Never touching is a "must hold", so it
-wins. On just the cards where the two would touch, old links included, the lettering is up to 7%
+wins. On just the cards where the two would touch, old links included, the lettering is up to 15%
 smaller, with the same forms and leans.
 
 ## Using it
@@ -46,8 +46,8 @@ The six buttons look unavailable, and a note above them names each field that's 
 A refused partner blocks nothing. Nor does a mistake take back what you did before it: a PNG that
 was already being made still arrives, and Undo still puts a removed card back on the shelf.
 
-Click the card to turn it over, or drag it around. It spins until you change its words or shapes,
-unless your device asks for less motion.
+Click the card to turn it over, or drag it around. It spins until you change its words, shapes or
+writing, unless your device asks for less motion.
 
 Strain is the toy's estimate, tuned by eye, and you may read a shape differently. Words of up to
 six letters work best, and many long ones have no good partner.
@@ -67,7 +67,8 @@ six letters work best, and many long ones have no good partner.
 The writing stays when the word, partner or tuning changes, and changes none of them. Cards that
 differ only in writing are different cards. If opening a kept card replaces writing that didn't
 itself come from the shelf, a notice offers Undo until it's dismissed. That brings back all three
-fields, mistakes too, and leaves the kept card's words, tuning and paper.
+fields, mistakes too, and leaves the kept card's words, tuning and paper. Anything that you've typed
+in the meantime gets an Undo of its own.
 
 ## Printing
 
@@ -83,10 +84,13 @@ if the dialog's scale and margins are left alone. During a mistake, the browser 
 | Both words have the same length. | No design can hold words of different lengths, and any two words of one length make a design. | The messages that refuse a partner or a damaged link. |
 | The first letter pairs with the partner's last. | A design's pairs spell the word from one end, and the partner from the other. The card's lettering is inked from those pairs' shapes and nothing else, in that order, each with its own tuning and moved only sideways. At the height of a small letter, each shape is set to the right of all those before it. | That a pair's shape looks like its two letters. That shapes have ink at that height, and coordinates small enough for the proof of their spacing. Scaling and inking the strokes, and showing them. |
 | Suggestions are ranked by their worst letter pair. | The ranking has exactly the given words that are the right length, each with the table's strain for every pair. None comes before another whose worst pair is less strained. Ties go to the lower total strain, and then alphabetically, whatever order the vocabulary is in. | Loading the vocabulary, working out the table of strains, and showing the list. |
-| The turned view is the very same drawing rotated. | The half turn that the toy uses to fit and judge shapes is a rotation, and not a mirror image. Turned that way, a shape for two different letters is exactly the shape for those letters the other way round, with its slider reversed. Nothing is proved about what the browser shows. | The view is an SVG `<use>` of the card, and turning the card changes no stroke. In screenshots, it's the saved PNG rotated by 180°. |
+| The turned view is the very same drawing rotated, and the printed front is that drawing upright. | The half turn that the toy uses to fit and judge shapes is a rotation, and not a mirror image. Turned that way, a shape for two different letters is exactly the shape for those letters the other way round, with its slider reversed. Nothing is proved about what the browser shows. | Each is an SVG `<use>` of the card, greetings included, and turning the card changes no stroke. In screenshots, the view is the saved PNG rotated by 180°. In a PDF, the front has just the card's strokes. |
 | Tuning a shape changes nothing else in the design. | It leaves both words and the other shapes' settings as they were. | That each control tunes its own shape. |
 | Until a reload, no tuning is lost by leaving it. | Changing the words, opening a card, resetting and going to an earlier tuning all keep every design that was there before. | That the page's controls go through those steps, that a word or partner comes back as it was left, that "Earlier tuning" reaches each of the others, and that typing a mistake costs no tuning. |
-| No card is saved, copied or kept while the word field shows a mistake. | A control only downloads a file, copies a link or puts a card on the shelf once it has asked for the card and been given it, apart from the shelf's Undo. It's given the card on show, exactly when the field has no mistake. | What counts as a mistake, that the card's word is then the field's, and that the file or link is of that card. That no control goes around the three calls that the proof watches. The note, and that the buttons are marked unavailable. |
+| No card is saved, printed, copied or kept while a field shows a mistake. | A control only downloads a file, opens the print dialog, copies a link or puts a card on the shelf once it has asked for the card and been given it, apart from the shelf's Undo. It's given the card on show, exactly when none of the four fields has a mistake. A mistake in the writing leaves the card's writing as it was, and typing in one of its fields changes neither of the others, nor clears their mistakes. | What counts as a mistake, that the card's word and writing are then the fields', and that the file or link is of that card. That no control goes around the four calls that the proof watches. The note, that the buttons are marked unavailable, and that the browser's own Print gives only the note. |
+| The greetings, lettering and corner words never touch each other or the border. | Each greeting is scaled so that its strokes fit its strip, allowing for the pen's width and slant. On a card with a greeting, the lettering is scaled to fit between the two strips. Those three spaces are apart, and inside the border. | That the corner words are outside those spaces, and all of a card with no greeting. That coordinates are small enough for the proof, and that the lettering has some width. Inking the strokes at that scale and place. |
+| None of the writing is cut off. | Wrapping a typed line loses, splits and reorders none of its words, and no line could have taken the next word. A message is only accepted if it wraps into six lines of 36 characters at most, and no greeting has more than 30. | That all good text is accepted. Tidying it, splitting it into words and joining them again. That every character is drawn, and that the message fits its quarter of the sheet. |
+| A link or a kept card brings back exactly its writing, and a link with writing that's cut short is refused. | Nothing. | Generated writing is read back from its code, which is also cut at every character. |
 | A link or a kept card always opens with the same letter forms and leans. | Nothing. | Every way of every pair, from both orders of the code, is compared with a record of its forms, and each form with a record of its strokes. See "Changing the alphabet". |
 
 The proofs are about calls that finish, and those about saving rely on Stet's experimental model of
@@ -102,10 +106,13 @@ shelf brings back the same card. Pictures are checked in two steps, on a few car
   preview, the shelf and both saved SVGs. It also sees that a tile and a partner's picture face the
   right way.
 
+That script also prints to PDF on A4 and US Letter, with backgrounds on and off, and measures what's
+on the sheet. Nothing has been tried on a real printer.
+
 To run every check:
 
     stet prove --thorough
-    stet test --thorough --scripts    # without --scripts, this leaves out the screenshots
+    stet test --thorough --scripts    # without --scripts, this leaves out the screenshots and PDFs
 
 ## How the lettering is made
 
@@ -116,9 +123,9 @@ ways up, to see how doubtful each reading is and what it might be mistaken for.
 
 | In site/src | What it has |
 |-|-|
-| rules/ | Words, designs, their drafts, the vocabulary and the ranking |
-| shapes/ | The stroke letters, and the code that matches, blends and reads them |
-| card/ | Spacing, pens, the card's layout and motion, its SVG file and its link |
+| rules/ | Words, writing, designs, their drafts, the vocabulary and the ranking |
+| shapes/ | The stroke letters, and the code that matches, blends and reads them. The plain hand for writing |
+| card/ | Spacing, pens, the card's layout and motion, its inside, its SVG file and its link |
 | page/ | The page's state and views |
 
 Trying every form against every other is too slow to do at each visit, so three ways for each pair,
@@ -144,6 +151,9 @@ If one of those tests fails, your edit would redraw a card that someone already 
 edit, and **never change a record to match it.** Many ways are nearly tied, so even a slight
 touch-up can reorder them, and is then refused too.
 
+Greetings and messages are drawn from shapes/plain_hand.txt, which has no part in the ambigram and
+isn't held to a record.
+
 ## Stet's parts
 
 The page uses the starter's look, icons, toasts and tooltips. It leaves out these, which might have fitted:
@@ -152,4 +162,4 @@ The page uses the starter's look, icons, toasts and tooltips. It leaves out thes
   be sorted another way.
 - **widgets/combobox,** since the partners stay on show, and aren't found by typing.
 - **extra/undo,** since tuning is kept for each pair of words, and not as one history. Going back to
-  one card's tuning shouldn't undo the work on the others.
+  one card's tuning shouldn't undo the work on the others. Replaced writing needs only a toast.
