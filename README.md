@@ -9,15 +9,6 @@ Write a greeting for each way up and a message for the inside, and print a card 
 
 It's written in Stet, whose pages are experimental. It has only been tried in Chromium.
 
-## An open question
-
-**May a card with no greeting be redrawn, where its lettering would touch a corner word?** The
-ticket asks both that they never touch, and that such a card is drawn exactly as before. Those clash
-for one shape, the third way of k with t, whose hairline can reach a descender in the corner, as in
-`?card=keep-mmmt-2.66-0.50-0.50-0.50-marker-cream-hints`. Never touching is a "must hold", so it
-wins. On just the cards where the two would touch, old links included, the lettering is up to 15%
-smaller, with the same forms and leans.
-
 ## Using it
 
 1. **Type a word** of 2 to 12 letters. Case is ignored, and common accents are dropped. Other
@@ -29,10 +20,11 @@ smaller, with the same forms and leans.
 3. **Tune each shape.** Slide it toward either letter, or pick one of its three ways of being drawn.
    The meters under a shape follow its slider. Its strain doesn't, since that's judged at the middle.
    When a meter says "looks like", the caption for that reading says what the word may look like.
+   "Balance" sets all of the sliders in one press. See "Balancing".
    Tuning is remembered while you try other words and partners, until the page is reloaded.
    Only the current card and the shelf outlast a reload, so put work that you want on the shelf.
-   If a reset or a kept card replaces some tuning, "Earlier tuning" brings it back. With several
-   for the same two words, each press shows the next.
+   If Balance, a reset or a kept card replaces some tuning, "Earlier tuning" brings it back. With
+   several for the same two words, each press shows the next.
 4. **Add your writing,** if you like. See "Writing".
 5. **Finish and save.** Choose a pen and paper. Save a PNG, an SVG or an SVG that spins, print the
    card, copy a link, or keep the card on a shelf in your browser. The address follows the card, a
@@ -52,6 +44,21 @@ writing, unless your device asks for less motion.
 Strain is the toy's estimate, tuned by eye, and you may read a shape differently. Words of up to
 six letters work best, and many long ones have no good partner.
 
+## Balancing
+
+Every slider starts in the middle, and nothing is balanced until you press "Balance". For each shape
+that has a slider, it picks a whole lean from 25 to 75, since further out one letter all but
+vanishes. It prefers, in this order:
+
+1. The fewest meters that say "looks like".
+2. The longest shorter meter of the two, in whole percents as they're drawn.
+3. The lean nearest to 50.
+4. The lower lean.
+
+Each shape is judged in the way that it's drawn now, and keeps that way. A shape with no slider is
+left alone. Not every "looks like" can be cured, and you can go on sliding afterwards. The button is
+always available, even while a field shows a mistake. It stops the spin even if no slider moves.
+
 ## Writing
 
 - **A greeting for each way up** has 30 characters at most. It's centered above the lettering when
@@ -60,9 +67,13 @@ six letters work best, and many long ones have no good partner.
   breaks, and wraps at spaces into six lines of 36 characters at most. Blank lines count, but are
   dropped from either end. Its lines all shrink together, until the widest fits.
 - **The pen draws** capitals, small letters, digits, spaces and `. , ! ? ' & -`. As in a word, accents
-  and invisible characters are dropped. ’ becomes ', and a tab or a no-break space is a space. Runs
-  of spaces become one, and go from a line's ends. Characters are counted after that.
+  and invisible characters are dropped. ‘ and ’ become ', and a tab or a no-break space is a space.
+  Runs of spaces become one, and go from a line's ends. Characters are counted after that.
 - **Anything else is a mistake.** Its field says why, and the card keeps that field's last good text.
+
+**The lettering never touches a corner word,** even on a card with no greeting, or from an old link.
+Where it would, it's drawn up to 15% smaller, with the same forms and leans. That only happens with
+the third way of k with t, as in `?card=keep-mmmt-2.66-0.50-0.50-0.50-marker-cream-hints`.
 
 The writing stays when the word, partner or tuning changes, and changes none of them. Cards that
 differ only in writing are different cards. If opening a kept card replaces writing that didn't
