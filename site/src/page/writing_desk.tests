@@ -47,6 +47,26 @@ test "the inside shows the message's lines in the card's pen, and keeps six when
   expect inside_paths(tab) == paths_for(five + ["xo"], :marker)
 }
 
+test "a left quote gives the same card and link as a plain one, but a double quote is a mistake" {
+  (curled, plain) = (open_tab("/"), open_tab("/", browser: "other"))
+  curled.paste("First greeting", "Class of ‘27")
+  curled.paste("Message", "‘Til we meet again, it’s bye")
+  plain.paste("First greeting", "Class of '27")
+  plain.paste("Message", "'Til we meet again, it's bye")
+  expect curled.texts(css(".writing .problem")).join("") == ""
+  expect paths(curled, "#card .greetings") == greeting_paths("Class of '27", "")
+  expect inside_paths(curled) == paths_for(["'Til we meet again, it's bye"], :quill)
+
+  curled.click("Copy link")
+  plain.click("Copy link")
+  sent = curled.copied()?.cut('=').1 else panic("nothing was copied")
+  expect plain.copied()?.cut('=').1 == sent
+
+  curled.paste("Second greeting", "“Hi")
+  expect curled.texts(css("#problem-second_greeting"))
+    == ["The pen can't draw ““”. Use only A to Z, digits and . , ! ? ' & - here."]
+}
+
 test "36 characters fit on one line, and 37 are a mistake" {
   tab = open_tab("/")
   expect inside_paths(tab).is_empty()

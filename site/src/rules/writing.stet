@@ -81,7 +81,7 @@ fn tidy(typed: Str) -> Text {
 
 fn drawn_as(character: Char) -> Text? {
   if character.is_space() { return " " }
-  if character == '’' { return "'" }
+  if character is '‘' | '’' { return "'" }
   if words.letter_for(character) is some(letter) {
     return if unicode.is_upper(character) { letter.name.upper_ascii() } else { letter.name }
   }

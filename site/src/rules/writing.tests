@@ -1,6 +1,8 @@
 expect parse_greeting("") == "" and parse_greeting("   ") == ""
 expect parse_greeting("  Happy   60th, ") == "Happy 60th,"
 expect parse_greeting("You’re 60 - well, well!") == "You're 60 - well, well!"
+expect parse_greeting("Class of ‘27") == "Class of '27"
+expect parse_message("‘Til we meet again, it’s bye") == "'Til we meet again, it's bye"
 expect parse_greeting("Mr. & Mrs. Who?") == "Mr. & Mrs. Who?"
 expect parse_greeting("ÉLOÏSE, Łukasz, İpek, Søren") == "ELOISE, Lukasz, Ipek, Soren"
 expect parse_greeting("Zoe\u{308} Đặng Yıldız") == "Zoe Dang Yildiz"
