@@ -7,7 +7,7 @@ header {
 }
 
 header p {
-  flex: 1;
+  flex: 1 1 14rem;
   color: var(--muted-foreground);
   font-size: 0.8125rem;
 }
@@ -15,6 +15,12 @@ header p {
 .buttons {
   display: flex;
   margin-inline-start: auto;
+}
+
+.balance {
+  margin-inline-end: 0.25rem;
+  border: 1px solid var(--input);
+  background: var(--card);
 }
 
 ol {

@@ -9,9 +9,6 @@ import ../shapes/ways
 import ./art { Specimen }
 import ./studio
 
-// Letters that are this close to each other leave a slider with nothing to change.
-const perfect_strain = 5
-
 pub view Bench() {
   live current = studio.card.design
 
@@ -20,6 +17,7 @@ pub view Bench() {
       <h2 id="bench-title"><span class="step" aria-hidden="true">"3"</span>"Tune each shape"</h2>
       <p>"Slide it toward the letter that needs help, or draw it another way."</p>
       <div class="buttons">
+        <button class="balance small" on.click={studio.balance_sliders()}>"Balance"</button>
         <button
           class="ghost small"
           disabled={not studio.has_earlier_tuning}
@@ -60,10 +58,10 @@ view Tile(number: Int, pair: Pair, tuning: Tuning, pen: Pen, on.lean: Lean, on.w
       <Side intended={pair.upright} strokes={@shape} pen={pen} is_turned={false}/>
       <Side intended={pair.turned} strokes={@shape} pen={pen} is_turned={true}/>
     </div>
-    if @strain <= perfect_strain {
-      <p class="perfect">"A perfect match already"</p>
-    } else {
+    if ways.has_slider(pair, tuning.way) {
       <LeanSlider number={number} pair={pair} lean={tuning.lean} on.slide={on.lean(value)}/>
+    } else {
+      <p class="perfect">"A perfect match already"</p>
     }
     <WayChoices number={number} pair={pair} chosen={tuning.way} pen={pen} on.pick={on.way(value)}/>
   </li>
@@ -93,12 +91,13 @@ fn describe_lean(pair: Pair, lean: Lean) -> Text {
 view Side(intended: Letter, strokes: [Stroke], pen: Pen, is_turned: Bool) {
   live reading =
     reader.read_as(intended, if is_turned { geometry.turn(strokes) } else { strokes.list() })
-  live doubt = @reading.doubt.round().to_int_clamped(0, 100)
+  live length = @reading.meter_length()
+  live doubt = 100 - @length
   live is_misread = @reading.mistaken_for is not none
 
   <div class="side {grade(@doubt).name}" class.misread={@is_misread}>
     <Specimen strokes={strokes} pen={pen} is_turned={is_turned}/>
-    <span class="clarity" aria-hidden="true"><span style.width="{100 - @doubt}%"></span></span>
+    <span class="clarity" aria-hidden="true"><span style.width="{@length}%"></span></span>
     <span class="verdict">
       if @reading.mistaken_for is some(rival) {
         "looks like {rival.name}"

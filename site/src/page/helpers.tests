@@ -9,6 +9,16 @@ const ways_listing: Str = embed "../shapes/ways.txt"
 // What the captions say that the two views of the card read.
 pub fn readings(tab: BrowserTab) -> List<Text> { tab.texts(css("figcaption b")) }
 
+pub fn captions(tab: BrowserTab) -> List<Text> { tab.texts(css("figcaption")) }
+
+pub fn open_pair(word: Str, partner: Str) -> BrowserTab {
+  tab = open_tab("/")
+  tab.type("Type a word", word)
+  tab.type(css("#own-partner"), partner)
+  tab.click("Try it")
+  tab
+}
+
 // Looks a pair up in the text of ways.txt, without any of the page's own code.
 pub fn listed_strain(a: u8, b: u8) -> Int {
   start = "{Char(min(a, b))} {Char(max(a, b))}:"

@@ -1,5 +1,5 @@
 import test_tabs { BrowserTab, css, open_blank_tab, open_tab, wait }
-import ./helpers { paths, readings }
+import ./helpers { captions, open_pair, paths, readings }
 
 with test_tabs
 
@@ -181,16 +181,6 @@ test "a second finger neither steals the card nor lets it go" {
   tab.finger_up()
   wait(2s)
   expect pose(tab) == upside_down
-}
-
-fn captions(tab: BrowserTab) -> List<Text> { tab.texts(css("figcaption")) }
-
-fn open_pair(word: Str, partner: Str) -> BrowserTab {
-  tab = open_tab("/")
-  tab.type("Type a word", word)
-  tab.type(css("#own-partner"), partner)
-  tab.click("Try it")
-  tab
 }
 
 test "a caption says what its reading may look like, if the meters disagree with it" {

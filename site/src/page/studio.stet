@@ -11,6 +11,7 @@ import ../rules/ranking { Suggestion }
 import ../rules/vocabulary
 import ../rules/words { Word, WordError }
 import ../rules/writing { Field, Writing }
+import ../shapes/balance
 import ../shapes/ways
 import ./turntable
 
@@ -110,6 +111,12 @@ pub fn set_lean(position: Size, lean: Lean) {
 
 pub fn set_way(position: Size, way: WayIndex) {
   @work.tune(position, Tuning { ..@work.current.tunings[position], way })
+  turntable.stop_spinning()
+}
+
+// One press can replace a lot of sliding, so that's kept as an earlier tuning.
+pub fn balance_sliders() {
+  @work.switch_to(balance.balanced(@work.current))
   turntable.stop_spinning()
 }
 

@@ -87,6 +87,9 @@ pub data Reading {
   mistaken_for: Letter?,
 }
 
+// How much of its meter a reading fills, in whole percents.
+pub fn Reading.meter_length(self) -> Int { 100 - @doubt.round().to_int_clamped(0, 100) }
+
 // A rival letter starts to distract when it's this close to being the better match.
 const safe_lead = 8.0
 

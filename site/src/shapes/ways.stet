@@ -37,6 +37,11 @@ fn way_for(pair: Pair, index: WayIndex) -> Way {
 
 pub fn strain(pair: Pair, index: WayIndex) -> Strain { way_for(pair, index).strain }
 
+// Letters that are this close to each other leave a slider with nothing to change.
+const perfect_strain = 5
+
+pub fn has_slider(pair: Pair, index: WayIndex) -> Bool { strain(pair, index) > perfect_strain }
+
 pub const strain_table: StrainTable = best_strains()
 
 fn best_strains() -> StrainTable {
