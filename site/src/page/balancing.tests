@@ -120,3 +120,52 @@ test "a balanced card is remembered, and a new one starts in the middle" {
   tab.click("Reset shapes")
   expect leans(tab) == ["none", "50", "none", "50"]
 }
+
+// What the first tile's meters show: how many say "looks like", and the shorter one's length.
+fn meters_on_show(tab: BrowserTab) -> (Int, Int) {
+  lengths = ["first", "last"].map(side => {
+    style = tab.attribute(css(".tile:first-child .side:{side}-child .clarity span"), "style")
+    style?.cut(' ').1?.cut('%').0.to_int() else panic("a meter has a width")
+  })
+
+  verdicts = tab.texts(css(".tile:first-child .verdict"))
+  (verdicts.count(verdict => verdict.starts_with("looks like")), min(lengths[0], lengths[1]))
+}
+
+// A slow, plain model, which knows only what the page shows. It works outward from the middle, the
+// lower side first, and only moves for better meters.
+fn hunt_by_hand(tab: BrowserTab) -> Int {
+  var best = 50, fewest = 3, longest = 0
+  for distance in 0..=25 {
+    for lean in [50 - distance, 50 + distance] {
+      tab.type("Lean of shape 1", "{lean}")
+      (misread, shorter) = meters_on_show(tab)
+      if misread < fewest or (misread == fewest and shorter > longest) {
+        (best, fewest, longest) = (lean, misread, shorter)
+      }
+    }
+  }
+
+  best
+}
+
+test "in each way, it finds the lean that a hunt along the slider would, and keeps that way" {
+  set_time_limit(120s)
+  (word, partner) = each(("ex", "xm"), ("ax", "xl"), ("kx", "xt"), ("yx", "xy"))
+  way = each(0..3)
+  tab = open_tab("/?card={word}-{partner}-{way}.50-0.50-quill-cream-hints")
+  expected = hunt_by_hand(tab)
+  tab.click("Balance")
+  expect leans(tab)[0] == "{expected}"
+  expect tab.attribute("Draw shape 1 in way {way + 1}", "aria-pressed") == "true"
+}
+
+test "a shape with no slider keeps a lean that it got in another way" {
+  tab = open_tab("/")
+  tab.click("Draw shape 1 in way 3")
+  tab.type("Lean of shape 1", "7")
+  tab.click("Draw shape 1 in way 1")
+  expect balanced_leans(tab) == "none 61 none 64"
+  wait(1s)
+  expect tab.address().ends_with("?card=home-away-0.7-0.61-0.50-0.64-quill-cream-hints")
+}

@@ -12,7 +12,9 @@ pub fn balanced(design: Design) -> Design {
   var made = copy design
   for position, pair in design.pairs() {
     way = design.tunings[position].way
-    if ways.has_slider(pair, way) { made.tune(position, Tuning { way, lean: best_lean(pair, way) }) }
+    if ways.has_slider(pair, way) {
+      made.tune(position, Tuning { way, lean: best_lean(pair, way) })
+    }
   }
 
   made
