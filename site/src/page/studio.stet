@@ -116,6 +116,10 @@ pub fn set_way(position: Size, way: WayIndex) {
 
 // One press can replace a lot of sliding, so that's kept as an earlier tuning.
 pub fn balance_sliders() {
+  claim @work.current == balance.balanced(old @work.current)
+  claim @card_style == old @card_style and @entries == old @entries and @typed == old @typed
+  claim @work.holds_all_of(old @work)
+
   @work.switch_to(balance.balanced(@work.current))
   turntable.stop_spinning()
 }

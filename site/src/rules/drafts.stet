@@ -12,7 +12,7 @@ pub fn Drafts.new(first: Design) -> Drafts { Drafts { current: first, earlier: [
 
 spec fn Drafts.holds(self, design: Design) -> Bool { @current == design or @earlier.has(design) }
 
-spec fn Drafts.holds_all_of(self, other: Drafts) -> Bool {
+pub spec fn Drafts.holds_all_of(self, other: Drafts) -> Bool {
   @holds(other.current) and every design in other.earlier { @holds(design) }
 }
 
