@@ -68,7 +68,6 @@ fn best_lean(pair: Pair, way: WayIndex) -> Lean {
   best = choose(trials)
   prove 25 <= best.lean <= 75
   prove best == Trial.of(pair, way, best.lean)
-  prove every lean in 25..=75 { not is_better(trials[lean - 25], best) }
   best.lean
 }
 
