@@ -3,7 +3,7 @@
 
 Each view of the card is compared with the saved PNG, whose own pixels are checked by
 site/src/page/downloads.tests. A view has to match it the right way up, and no other way.
-The printed sheet is checked by sheet.py.
+The printed sheet is checked by sheet.py. "Balance" is timed here too, since it needs a real clock.
 """
 
 import base64
@@ -15,6 +15,7 @@ import signal
 import sys
 import tempfile
 import threading
+import time
 from pathlib import Path
 
 sys.dont_write_bytecode = True
@@ -151,6 +152,25 @@ def check_files(judge, tab, downloads, png):
         judge.expect_card(f"after {seconds} s, the spinning SVG", viewer, "svg", png, pose)
 
 
+def check_balance(judge, browser, home):
+    link = f"?card=congratulate-perseverance-{'0.50-' * 12}quill-cream-hints"
+    tab = Tab(browser, home + link, width=390)
+    tab.wait_for("#card")
+    start = time.monotonic()
+    tab.click("Balance")
+
+    # The second frame only starts once the first has been drawn.
+    leans = tab.run(
+        """async () => {
+            for (const _ of [1, 2]) await new Promise(requestAnimationFrame)
+            return [...document.querySelectorAll(".tile input")].map(slider => slider.valueAsNumber)
+        }"""
+    )
+    seconds = time.monotonic() - start
+    judge.report(leans == [59, 74, 61, 50, 36, 47, 56, 45, 48, 51, 49], f"the leans are {leans}")
+    judge.report(seconds < 1, f"twelve letters took {seconds:.2f} s, of the 1 s allowed")
+
+
 class QuietHandler(http.server.SimpleHTTPRequestHandler):
     def log_message(self, *_):
         pass
@@ -188,6 +208,9 @@ def main():
             png = check_page(judge, tab, downloads)
             check_shelf(judge, tab, png)
             check_files(judge, tab, downloads, png)
+
+            print("Balancing:")
+            check_balance(judge, browser, home)
 
             print("On paper:")
             sheet.check(judge, browser, home)
