@@ -97,16 +97,18 @@ if the dialog's scale and margins are left alone. During a mistake, the browser 
 | Suggestions are ranked by their worst letter pair. | The ranking has exactly the given words that are the right length, each with the table's strain for every pair. None comes before another whose worst pair is less strained. Ties go to the lower total strain, and then alphabetically, whatever order the vocabulary is in. | Loading the vocabulary, working out the table of strains, and showing the list. |
 | The turned view is the very same drawing rotated, and the printed front is that drawing upright. | The half turn that the toy uses to fit and judge shapes is a rotation, and not a mirror image. Turned that way, a shape for two different letters is exactly the shape for those letters the other way round, with its slider reversed. Nothing is proved about what the browser shows. | Each is an SVG `<use>` of the card, greetings included, and turning the card changes no stroke. In screenshots, the view is the saved PNG rotated by 180°. In a PDF, the front has just the card's strokes. |
 | Tuning a shape changes nothing else in the design. | It leaves both words and the other shapes' settings as they were. | That each control tunes its own shape. |
-| Until a reload, no tuning is lost by leaving it. | Changing the words, opening a card, resetting and going to an earlier tuning all keep every design that was there before. | That the page's controls go through those steps, that a word or partner comes back as it was left, that "Earlier tuning" reaches each of the others, and that typing a mistake costs no tuning. |
+| After Balance, no lean from 25 to 75 is better for any shape with a slider. | Each such shape gets a lean in that range, and no other in it is better by the order in "Balancing", going by the meters that Balance works out for the shape's way. None ends up with more of them saying "looks like" than it has at 50. | That those are the meters that the tile draws, and that the same shapes have sliders there. That the button calls Balance, stops the spin and takes under a second. |
+| Balance changes nothing else, and pressing it twice is the same as once. | It keeps both words, every way, the lean of each shape with no slider, the pen, the paper, the writing and what's typed for the word. Balancing a balanced design gives that design again. | That the strains and the list of partners stay as they were, and that a second press leaves "Earlier tuning" as it was. |
+| Until a reload, no tuning is lost by leaving it. | Changing the words, opening a card, balancing, resetting and going to an earlier tuning all keep every design that was there before. | That the page's controls go through those steps, that a word or partner comes back as it was left, that "Earlier tuning" reaches each of the others, and that typing a mistake costs no tuning. |
 | No card is saved, printed, copied or kept while a field shows a mistake. | A control only downloads a file, opens the print dialog, copies a link or puts a card on the shelf once it has asked for the card and been given it, apart from the shelf's Undo. It's given the card on show, exactly when none of the four fields has a mistake. A mistake in the writing leaves the card's writing as it was, and typing in one of its fields changes neither of the others, nor clears their mistakes. | What counts as a mistake, that the card's word and writing are then the fields', and that the file or link is of that card. That no control goes around the four calls that the proof watches. The note, that the buttons are marked unavailable, and that the browser's own Print gives only the note. |
 | The greetings, lettering and corner words never touch each other or the border. | Each greeting is scaled so that its strokes fit its strip, allowing for the pen's width and slant. On a card with a greeting, the lettering is scaled to fit between the two strips. Those three spaces are apart, and inside the border. | That the corner words are outside those spaces, and all of a card with no greeting. That coordinates are small enough for the proof, and that the lettering has some width. Inking the strokes at that scale and place. |
 | None of the writing is cut off. | Wrapping a typed line loses, splits and reorders none of its words, and no line could have taken the next word. A message is only accepted if it wraps into six lines of 36 characters at most, and no greeting has more than 30. | That all good text is accepted. Tidying it, splitting it into words and joining them again. That every character is drawn, and that the message fits its quarter of the sheet. |
 | A link or a kept card brings back exactly its writing, and a link with writing that's cut short is refused. | Nothing. | Generated writing is read back from its code, which is also cut at every character. |
 | A link or a kept card always opens with the same letter forms and leans. | Nothing. | Every way of every pair, from both orders of the code, is compared with a record of its forms, and each form with a record of its strokes. See "Changing the alphabet". |
 
-The proofs are about calls that finish, and those about saving rely on Stet's experimental model of
-a page. That drawing a card never panics is only tested, as are reading a typed word and the words
-in the card's corners.
+The proofs are about calls that finish, and those about saving and about what Balance keeps rely on
+Stet's experimental model of a page. That drawing or balancing a card never panics is only tested,
+as are reading a typed word and the words in the card's corners.
 
 Tests also check that the ends of a slider give the two letters themselves, and that a link or the
 shelf brings back the same card. Pictures are checked in two steps, on a few cards:
@@ -118,12 +120,12 @@ shelf brings back the same card. Pictures are checked in two steps, on a few car
   right way.
 
 That script also prints to PDF on A4 and US Letter, with backgrounds on and off, and measures what's
-on the sheet. Nothing has been tried on a real printer.
+on the sheet. Nothing has been tried on a real printer. It times Balance on twelve letters too.
 
 To run every check:
 
     stet prove --thorough
-    stet test --thorough --scripts    # without --scripts, this leaves out the screenshots and PDFs
+    stet test --thorough --scripts    # without --scripts, this leaves out the screenshots, PDFs and timing
 
 ## How the lettering is made
 
@@ -135,7 +137,7 @@ ways up, to see how doubtful each reading is and what it might be mistaken for.
 | In site/src | What it has |
 |-|-|
 | rules/ | Words, writing, designs, their drafts, the vocabulary and the ranking |
-| shapes/ | The stroke letters, and the code that matches, blends and reads them. The plain hand for writing |
+| shapes/ | The stroke letters, and the code that matches, blends, reads and balances them. The plain hand for writing |
 | card/ | Spacing, pens, the card's layout and motion, its inside, its SVG file and its link |
 | page/ | The page's state and views |
 
