@@ -90,25 +90,80 @@ if the dialog's scale and margins are left alone. During a mistake, the browser 
 
 ## The rules that it keeps
 
-| Rule | Proved | Only tested |
-|-|-|-|
-| Both words have the same length. | No design can hold words of different lengths, and any two words of one length make a design. | The messages that refuse a partner or a damaged link. |
-| The first letter pairs with the partner's last. | A design's pairs spell the word from one end, and the partner from the other. The card's lettering is inked from those pairs' shapes and nothing else, in that order, each with its own tuning and moved only sideways. At the height of a small letter, each shape is set to the right of all those before it. | That a pair's shape looks like its two letters. That shapes have ink at that height, and coordinates small enough for the proof of their spacing. Scaling and inking the strokes, and showing them. |
-| Suggestions are ranked by their worst letter pair. | The ranking has exactly the given words that are the right length, each with the table's strain for every pair. None comes before another whose worst pair is less strained. Ties go to the lower total strain, and then alphabetically, whatever order the vocabulary is in. | Loading the vocabulary, working out the table of strains, and showing the list. |
-| The turned view is the very same drawing rotated, and the printed front is that drawing upright. | The half turn that the toy uses to fit and judge shapes is a rotation, and not a mirror image. Turned that way, a shape for two different letters is exactly the shape for those letters the other way round, with its slider reversed. Nothing is proved about what the browser shows. | Each is an SVG `<use>` of the card, greetings included, and turning the card changes no stroke. In screenshots, the view is the saved PNG rotated by 180°. In a PDF, the front has just the card's strokes. |
-| Tuning a shape changes nothing else in the design. | It leaves both words and the other shapes' settings as they were. | That each control tunes its own shape. |
-| After Balance, no lean from 25 to 75 is better for any shape with a slider. | Each such shape gets a lean in that range, and no other in it is better by the order in "Balancing", going by the meters that Balance works out for the shape's way. None ends up with more of them saying "looks like" than it has at 50. | That those are the meters that the tile draws, and that the same shapes have sliders there. That the button calls Balance, stops the spin and takes under a second. |
-| Balance changes nothing else, and pressing it twice is the same as once. | It keeps both words, every way, the lean of each shape with no slider, the pen, the paper, the writing and what's typed for the word. Balancing a balanced design gives that design again. | That the strains and the list of partners stay as they were, and that a second press leaves "Earlier tuning" as it was. |
-| Until a reload, no tuning is lost by leaving it. | Changing the words, opening a card, balancing, resetting and going to an earlier tuning all keep every design that was there before. | That the page's controls go through those steps, that a word or partner comes back as it was left, that "Earlier tuning" reaches each of the others, and that typing a mistake costs no tuning. |
-| No card is saved, printed, copied or kept while a field shows a mistake. | A control only downloads a file, opens the print dialog, copies a link or puts a card on the shelf once it has asked for the card and been given it, apart from the shelf's Undo. It's given the card on show, exactly when none of the four fields has a mistake. A mistake in the writing leaves the card's writing as it was, and typing in one of its fields changes neither of the others, nor clears their mistakes. | What counts as a mistake, that the card's word and writing are then the fields', and that the file or link is of that card. That no control goes around the four calls that the proof watches. The note, that the buttons are marked unavailable, and that the browser's own Print gives only the note. |
-| The greetings, lettering and corner words never touch each other or the border. | Each greeting is scaled so that its strokes fit its strip, allowing for the pen's width and slant. On a card with a greeting, the lettering is scaled to fit between the two strips. Those three spaces are apart, and inside the border. | That the corner words are outside those spaces, and all of a card with no greeting. That coordinates are small enough for the proof, and that the lettering has some width. Inking the strokes at that scale and place. |
-| None of the writing is cut off. | Wrapping a typed line loses, splits and reorders none of its words, and no line could have taken the next word. A message is only accepted if it wraps into six lines of 36 characters at most, and no greeting has more than 30. | That all good text is accepted. Tidying it, splitting it into words and joining them again. That every character is drawn, and that the message fits its quarter of the sheet. |
-| A link or a kept card brings back exactly its writing, and a link with writing that's cut short is refused. | Nothing. | Generated writing is read back from its code, which is also cut at every character. |
-| A link or a kept card always opens with the same letter forms and leans. | Nothing. | Every way of every pair, from both orders of the code, is compared with a record of its forms, and each form with a record of its strokes. See "Changing the alphabet". |
+The proofs cover the toy's calculations, when they finish. For every rule below, it's only tested
+that the controls use those calculations, that the browser shows their results, and that nothing
+crashes. The proofs about saving, and about what Balance leaves alone, also rely on Stet's
+experimental model of a page.
 
-The proofs are about calls that finish, and those about saving and about what Balance keeps rely on
-Stet's experimental model of a page. That drawing or balancing a card never panics is only tested,
-as are reading a typed word and the words in the card's corners.
+**Both words have the same length.**
+- Proved: words of different lengths can't make a card, and any two of the same length can.
+- Only tested: reading a typed word, and the messages that refuse a partner or a damaged link.
+
+**The first letter pairs with the partner's last.**
+- Proved: the pairs spell the word from one end, and the partner from the other. The lettering is
+  those pairs' shapes and nothing else, each with its own tuning. They run from left to right, and
+  don't overlap at the height of a small letter.
+- Only tested: that a shape looks like its two letters and has ink at that height, and scaling and
+  inking it. So are the words in the corners.
+
+**Suggestions are ranked by their worst letter pair.**
+- Proved: every word of the right length in the vocabulary is ranked, and no other. None comes before
+  one whose worst pair is less strained. Ties go to the lower total strain, and then alphabetically.
+- Only tested: loading the vocabulary, and working out how strained each pair of letters is.
+
+**The turned view is the very same drawing rotated, and the printed front is that drawing upright.**
+- Proved: the toy judges a shape by rotating it, and not by mirroring it. For two different letters,
+  such as a and e, the shape for a/e turned over is the shape for e/a with its slider reversed.
+- Only tested: the turned view and the printed front themselves, by screenshots and PDFs.
+
+**Tuning a shape changes nothing else in the design.**
+- Proved: both words stay as they were, and so do the other shapes' ways and leans.
+
+**After Balance, no lean from 25 to 75 is better for any shape with a slider.**
+- Proved: each such shape gets the best lean in that range, by the order in "Balancing" and the meters
+  that Balance works out. It has no more meters that say "looks like" than it has at 50.
+- Only tested: that those meters and sliders are the ones on the page, and that Balance stops the spin
+  and takes under a second.
+
+**Balance changes nothing else, and pressing it twice is the same as once.**
+- Proved: it keeps the words, ways, writing, pen and paper, what's typed in the word's field, and the
+  lean of each shape with no slider. A second press gives the same card.
+- Only tested: that the strains and the list of partners stay as they were, and that a second press
+  adds nothing to "Earlier tuning".
+
+**Until a reload, no tuning is lost by leaving it.**
+- Proved: the toy still holds every tuning after you change the words, open a kept card, balance,
+  reset or go to an earlier tuning.
+- Only tested: that you can get each one back, by returning to its words or by "Earlier tuning", and
+  that typing a mistake costs none.
+
+**No card is saved, printed, copied or kept while the word or the writing shows a mistake.**
+- Proved: each of those first asks for the card, and gets it exactly when the word, both greetings and
+  the message have no mistake. The shelf's Undo is the one exception. A mistake in the writing leaves
+  the card's writing as it was, and typing in one of those three fields doesn't affect the other two.
+- Only tested: what counts as a mistake, that the file or link has what's in the fields, and that no
+  button saves by some other means. So are the note, the look of the buttons, and the browser's own
+  Print.
+
+**The greetings, lettering and corner words never touch each other or the border.**
+- Proved: the card has separate spaces inside its border for each greeting and for the lettering
+  between them. The size that's worked out for each fits its space, with any pen.
+- Only tested: that each is drawn in its space at that size, and that a single greeting is enough to
+  make the lettering fit. So is everything about the corner words, and about a card with no greeting.
+
+**None of the writing is cut off.**
+- Proved: wrapping one typed line loses, splits and reorders none of its words.
+- Only tested: the rest of this rule. All good text is accepted, and text that's over the limits in
+  "Writing" is refused, and not shortened. Every line and character is drawn, and the message fits its
+  quarter of the sheet.
+
+**A link or a kept card brings back exactly its writing, letter forms and leans. A link with writing
+that's cut short is refused.**
+- Only tested: generated writing is read back from its link, which is also cut at every character.
+  Every way of every pair is compared with a record. See "Changing the alphabet".
+
+The proofs about spacing and fitting take it that the strokes have some width, and aren't enormous.
+That too is only tested.
 
 Tests also check that the ends of a slider give the two letters themselves, and that a link or the
 shelf brings back the same card. Pictures are checked in two steps, on a few cards:
