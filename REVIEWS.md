@@ -1,5 +1,66 @@
 # Reviews
 
+## 2027-01-09, a second review, of 666b280
+
+**Three bugs, all in what the page lets you see.** None gives a wrong card or loses work. They were
+seen on the built site in Chromium. The worst is first.
+
+### Bugs
+
+1. **In high contrast, the sliders are invisible.**
+   - Input: open the page with `forced-colors: active`, light or dark, as a Windows contrast theme
+     sets it. It was emulated here, as under Rendering in DevTools.
+   - Right: each slider and its meters can be seen. Sliding a shape is what SPEC.md's toy is for.
+   - Seen: on home / away, there's only blank space between "o" and "a", and between "e" and "a",
+     with no track or thumb. A click there still changes the lean. The meters' bars are gone too. The
+     chosen partner's name and picture are white on pale peach, or black on dark brown, and can
+     hardly be read. Five of the six paper swatches look the same.
+2. **Shift+Tab leaves the message field hidden behind the card.**
+   - Input: in a window of 1280 by 800, scroll to the bottom, click "Quill", press Shift+Tab, and
+     type "Hello".
+   - Right: the field that has the focus comes into sight, as the second greeting does.
+   - Seen: the page doesn't scroll, even while you type. The field runs from 248 to 360 pixels down,
+     and the card's panel covers everything down to 424. "Hello" goes into the message, and nothing
+     on the screen shows it. It's the same at 1536 by 740.
+3. **A partner can be refused with no reason in sight.**
+   - Input: in a window of 1280 by 800, without scrolling, type "christmas". Give "bob" as a partner
+     of your own, and press "Try it".
+   - Right: you see that “bob” has 3 letters and needs 9. With "home", the reason is in sight.
+   - Seen: the button seems to do nothing. The sentence starts 4 pixels below the window, until you
+     scroll. It's the same at 1920 by 950, and with "congratulate" at 1920 by 1080. Both words have
+     the note that even the best partner is tangled.
+
+### For the owner to decide
+
+1. **On a phone, a scroll that starts on a slider changes its lean, and nothing brings that back.** At
+   390 pixels wide, open `?card=home-away-0.50-0.61-0.50-0.64-quill-cream-hints`. Put a finger near the
+   left end of the first slider, and swipe straight up. The page scrolls, the lean goes from 61 to 5,
+   and "Earlier tuning" stays unavailable. The card itself is out of sight by then. Chromium does this
+   with any plain slider, so it isn't listed as a bug. Should a scroll leave the lean alone?
+2. **A scroll that starts on the card stops its spin,** and can leave it upside down. It stays so
+   while you write a greeting. README.md says that it spins until its words, shapes or writing change.
+3. **Large text spills sideways on a phone.** With the browser's font size at 24 pixels, the page is
+   435 wide in a window of 390, and "Reset shapes" runs off the edge. At 20 pixels it fits.
+
+### What was tried
+
+The first review covered Balance, odd text and cut links, so this one looked elsewhere. Touch and the
+device's settings were emulated. No other browser, real phone or printer was tried.
+
+- **Mouse, touch and keys:** a drag that ends off the card, two buttons or fingers at once, a double
+  click on Remove, editing within a text, Ctrl+Z, an input method, sliders by key, and Tab both ways
+  in six sizes of window.
+- **The ranking,** against one worked out separately from ways.txt: the first twelve partners of 132
+  words of every length, and all 2,084 partners of "thanks". There was no difference. With all of
+  those on show, changing the pen took 1.9 s.
+- **Shapes with no slider.** All 25 read "clear" both ways, even with a lean of 0 or 100 left in them.
+- **Saved files.** The PNG matched the SVG on 60 random cards, most with leans at or near the ends.
+- **Printing** from a scrolled phone, in high contrast, with a tooltip or a selection showing, and on
+  Legal and A3. Each sheet passed test/sheet.py's measurements.
+- **Links** with other parameters, a fragment, bad escapes or a full stop on the end. Also Back with no
+  cached page and a slow script, and "Copy link" straight after a key, 30 times.
+- **The shelf,** with storage blocked, cut short, or holding junk or the same card twice.
+
 ## 2027-01-09, of 5f87f64
 
 **No bug found.**
