@@ -1,4 +1,4 @@
-import test_tabs { BrowserTab, css, open_tab }
+import test_tabs { BrowserTab, css, open_blank_tab, open_tab }
 import ../card/code
 import ../card/drawing { Card, Drawing }
 import ../card/fixtures { writing_of }
@@ -68,4 +68,14 @@ pub fn greeting_paths(first: Str, second: Str, pen: Pen = :quill) -> List<Text> 
 // The paths of each line in the picture of the inside.
 pub fn inside_paths(tab: BrowserTab) -> List<List<Text>> {
   List.filled_by(tab.count(css("#inside > g")), i => paths(tab, "#inside > g:nth-child({i + 1})"))
+}
+
+pub const balanced_card = "/?card=home-away-0.50-0.61-0.50-0.64-quill-cream-hints"
+
+pub fn open_on_phone(address: Str) -> BrowserTab {
+  tab = open_blank_tab()
+  tab.add_touch_screen()
+  tab.resize(390, 844)
+  tab.visit(address)
+  tab
 }
