@@ -20,6 +20,7 @@ It's written in Stet, whose pages are experimental. It has only been tried in Ch
 3. **Tune each shape.** Slide it toward either letter, or pick one of its three ways of being drawn.
    The meters under a shape follow its slider. Its strain doesn't, since that's judged at the middle.
    When a meter says "looks like", the caption for that reading says what the word may look like.
+   A finger sets a slider by a tap or a sideways drag, and a swipe that scrolls leaves it alone.
    "Balance" sets all of the sliders in one press. See "Balancing".
    Tuning is remembered while you try other words and partners, until the page is reloaded.
    Only the current card and the shelf outlast a reload, so put work that you want on the shelf.

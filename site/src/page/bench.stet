@@ -1,4 +1,5 @@
 // The bench has a tile for each shape, which shows both of its readings and lets them be tuned.
+import browser
 import ../card/style { Pen }
 import ../rules/design { Lean, Pair, Tuning, WayIndex, ways_per_pair }
 import ../rules/ranking { grade }
@@ -67,7 +68,51 @@ view Tile(number: Int, pair: Pair, tuning: Tuning, pen: Pen, on.lean: Lean, on.w
   </li>
 }
 
+// A browser moves a slider's thumb as soon as a finger lands, before it knows whether that's a tap,
+// a drag or the start of a scroll. So the lean waits for the finger to lift or to go sideways.
+type Finger =
+  | away
+  // A pointer is down. It's a mouse unless a touch follows.
+  | landing
+  | resting(tapped: Lean?)
+  | moving
+  | dragging(from: Lean)
+  | scrolling
+
 view LeanSlider(number: Int, pair: Pair, lean: Lean, on.slide: Lean) {
+  var finger = Finger.away
+
+  fn touch() {
+    match @finger {
+      :landing => @finger = :resting(none)
+      // A finger that joins a scroll isn't reported as a pointer.
+      :away => @finger = :scrolling
+      else => {}
+    }
+  }
+
+  fn move_thumb(to: Lean) {
+    if @finger is :moving { @finger = :dragging(lean) }
+    match @finger {
+      :resting(_) => @finger = :resting(to)
+      :scrolling => {}
+      else => on.slide(to)
+    }
+  }
+
+  // If the page is still gliding, a swipe can drag the thumb before it's taken for a scroll.
+  fn give_way_to_scroll() {
+    if @finger is :dragging(from) { on.slide(from) }
+    @finger = if @finger is :away | :landing { :away } else { :scrolling }
+  }
+
+  fn lift(handle: EventHandle) {
+    ended = browser.event_of(handle)?.as<TouchEvent>() else panic("a touch has ended")
+    if not ended.target_touches.is_empty() { return }
+    if @finger is :resting(some(tapped)) { on.slide(tapped) }
+    @finger = :away
+  }
+
   <div class="slider">
     <span aria-hidden="true">{pair.upright.name}</span>
     <input
@@ -77,7 +122,14 @@ view LeanSlider(number: Int, pair: Pair, lean: Lean, on.slide: Lean) {
       aria-label="Lean of shape {number}"
       aria-valuetext={describe_lean(pair, lean)}
       value={lean}
-      on.input={on.slide(value)}
+      on.input={move_thumb(value)}
+      on.pointerdown={if @finger is :away { @finger = :landing }}
+      on.pointerup={if @finger is :landing { @finger = :away }}
+      on.pointercancel={give_way_to_scroll()}
+      on.touchstart={touch()}
+      on.touchmove={if @finger is :resting(_) { @finger = :moving }}
+      on.touchend={lift(event.handle)}
+      on.touchcancel={@finger = :away}
     />
     <span aria-hidden="true">{pair.turned.name}</span>
   </div>
