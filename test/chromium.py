@@ -1,12 +1,19 @@
-"""Drives Chromium through its DevTools pipe, for screens.py. It needs nothing but Python."""
+"""Drives Chromium through its DevTools pipe, for the scripts here. It needs nothing but Python."""
 
 import contextlib
 import fcntl
+import functools
+import http.server
 import json
 import os
 import shutil
+import signal
 import subprocess
+import sys
+import tempfile
+import threading
 import time
+from pathlib import Path
 
 NAMES = ["chromium", "chromium-browser", "google-chrome", "chrome-headless-shell"]
 
@@ -60,6 +67,26 @@ def start(profile):
     finally:
         process.terminate()
         process.wait()
+
+
+class QuietHandler(http.server.SimpleHTTPRequestHandler):
+    def log_message(self, *_):
+        pass
+
+
+@contextlib.contextmanager
+def open_site():
+    """Serves the built site. Gives a browser, the site's address and the folder for downloads."""
+    signal.signal(signal.SIGALRM, lambda *_: sys.exit("This took too long."))
+    signal.alarm(240)
+    handler = functools.partial(QuietHandler, directory=os.environ["SITE"])
+    server = http.server.ThreadingHTTPServer(("127.0.0.1", 0), handler)
+
+    with tempfile.TemporaryDirectory(ignore_cleanup_errors=True) as folder:
+        with start(Path(folder, "profile")) as browser:
+            threading.Thread(target=server.serve_forever, daemon=True).start()
+            browser.call("Browser.setDownloadBehavior", behavior="allow", downloadPath=folder)
+            yield browser, f"http://127.0.0.1:{server.server_port}/", Path(folder)
 
 
 class Browser:
@@ -125,6 +152,12 @@ class Tab:
                 .find(button => (button.ariaLabel ?? button.textContent) == label).click()""",
             label,
         )
+
+    def save(self, button, file):
+        file.unlink(missing_ok=True)
+        self.click(button)
+        wait_for(file.name, lambda: file.exists() and file.stat().st_size > 0)
+        return file
 
     def box(self, selector):
         return self.run("s => document.querySelector(s).getBoundingClientRect().toJSON()", selector)

@@ -7,14 +7,8 @@ The printed sheet is checked by sheet.py. "Balance" is timed here too, since it 
 """
 
 import base64
-import functools
-import http.server
 import math
-import os
-import signal
 import sys
-import tempfile
-import threading
 import time
 from pathlib import Path
 
@@ -81,13 +75,6 @@ class Judge:
         self.expect(name, tab, selector, (box["width"], box["height"]), reference, 1 / 4, pose)
 
 
-def save(tab, button, file):
-    file.unlink(missing_ok=True)
-    tab.click(button)
-    chromium.wait_for(file.name, lambda: file.exists() and file.stat().st_size > 0)
-    return file
-
-
 def wait_for_rest(tab, degrees):
     """The card swings past its goal before it settles, so one frame there isn't enough."""
     stays = """async pose => {
@@ -105,7 +92,7 @@ def check_page(judge, tab, downloads):
     tab.wait_for("#card")
     tab.click("Draw shape 2 in way 2")
     wait_for_rest(tab, 0)
-    png = as_address("image/png", save(tab, "Save PNG", downloads / "home-away.png").read_bytes())
+    png = as_address("image/png", tab.save("Save PNG", downloads / "home-away.png").read_bytes())
 
     judge.expect_card("the card", tab, ".near svg", png, UPRIGHT)
     judge.expect_card("the turned view", tab, ".far svg", png, TURNED)
@@ -137,8 +124,8 @@ def check_shelf(judge, tab, png):
 
 
 def check_files(judge, tab, downloads, png):
-    still = save(tab, "Save SVG", downloads / "home-away.svg")
-    spinning = save(tab, "Save spinning SVG", downloads / "home-away-spinning.svg")
+    still = tab.save("Save SVG", downloads / "home-away.svg")
+    spinning = tab.save("Save spinning SVG", downloads / "home-away-spinning.svg")
 
     viewer = Tab(tab.browser, still.as_uri())
     viewer.wait_for("path")
@@ -171,49 +158,34 @@ def check_balance(judge, browser, home):
     judge.report(seconds < 1, f"twelve letters took {seconds:.2f} s, of the 1 s allowed")
 
 
-class QuietHandler(http.server.SimpleHTTPRequestHandler):
-    def log_message(self, *_):
-        pass
-
-
 def main():
-    signal.signal(signal.SIGALRM, lambda *_: sys.exit("This took too long."))
-    signal.alarm(240)
-    handler = functools.partial(QuietHandler, directory=os.environ["SITE"])
-    server = http.server.ThreadingHTTPServer(("127.0.0.1", 0), handler)
-    home = f"http://127.0.0.1:{server.server_port}/"
+    with chromium.open_site() as (browser, home, downloads):
+        judge = Judge(browser)
 
-    with tempfile.TemporaryDirectory(ignore_cleanup_errors=True) as folder:
-        with chromium.start(Path(folder, "profile")) as browser:
-            threading.Thread(target=server.serve_forever, daemon=True).start()
-            downloads = Path(folder)
-            browser.call("Browser.setDownloadBehavior", behavior="allow", downloadPath=folder)
-            judge = Judge(browser)
+        print("On a desk:")
+        tab = Tab(browser, home)
+        png = check_page(judge, tab, downloads)
+        check_shelf(judge, tab, png)
+        check_files(judge, tab, downloads, png)
 
-            print("On a desk:")
-            tab = Tab(browser, home)
-            png = check_page(judge, tab, downloads)
-            check_shelf(judge, tab, png)
-            check_files(judge, tab, downloads, png)
+        print("On a phone, in dark mode:")
+        link = "?card=home-away-brush-midnight-hints-0.50-0.30-0.50-0.65"
+        tab = Tab(browser, home + link, width=390, height=3200, scheme="dark")
+        check_page(judge, tab, downloads)
 
-            print("On a phone, in dark mode:")
-            link = "?card=home-away-brush-midnight-hints-0.50-0.30-0.50-0.65"
-            tab = Tab(browser, home + link, width=390, height=3200, scheme="dark")
-            check_page(judge, tab, downloads)
+        print("With greetings:")
+        writing = "Welcome.0AWe_missed_you_while_you_were.0ANot_on_the_front"
+        link = f"?card=home-away-0.50-0.50-0.50-0.50-{writing}-quill-rose-hints"
+        tab = Tab(browser, home + link)
+        png = check_page(judge, tab, downloads)
+        check_shelf(judge, tab, png)
+        check_files(judge, tab, downloads, png)
 
-            print("With greetings:")
-            writing = "Welcome.0AWe_missed_you_while_you_were.0ANot_on_the_front"
-            link = f"?card=home-away-0.50-0.50-0.50-0.50-{writing}-quill-rose-hints"
-            tab = Tab(browser, home + link)
-            png = check_page(judge, tab, downloads)
-            check_shelf(judge, tab, png)
-            check_files(judge, tab, downloads, png)
+        print("Balancing:")
+        check_balance(judge, browser, home)
 
-            print("Balancing:")
-            check_balance(judge, browser, home)
-
-            print("On paper:")
-            sheet.check(judge, browser, home)
+        print("On paper:")
+        sheet.check(judge, browser, home)
 
     return 1 if judge.failures else 0
 
