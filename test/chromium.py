@@ -117,7 +117,7 @@ class Browser:
 
 
 class Tab:
-    def __init__(self, browser, address, width=1280, height=1600, scheme="light"):
+    def __init__(self, browser, address, width=1280, height=1600, scheme="light", forced=False):
         self.browser = browser
         target = browser.call("Target.createTarget", url="about:blank", newWindow=True)
         self.session = browser.call("Target.attachToTarget", flatten=True, **target)["sessionId"]
@@ -125,6 +125,7 @@ class Tab:
         self.call("Emulation.setDeviceMetricsOverride", **size)
         features = [
             {"name": "prefers-color-scheme", "value": scheme},
+            {"name": "forced-colors", "value": "active" if forced else "none"},
             {"name": "prefers-reduced-motion", "value": "no-preference"},
         ]
         self.call("Emulation.setEmulatedMedia", features=features)
