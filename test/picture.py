@@ -25,6 +25,11 @@ def contrast(one, other):
     return (lighter + 0.05) / (darker + 0.05)
 
 
+def grown(box, by):
+    signs = {"left": -1, "top": -1, "right": 1, "bottom": 1}
+    return {side: box[side] + sign * by for side, sign in signs.items()}
+
+
 def columns(box):
     return range(round(box["left"]), round(box["right"]))
 
