@@ -144,6 +144,14 @@ h2 {
   }
 }
 
+/* High contrast drops backgrounds and shadows, so a part that's drawn with one names the theme's
+   own colors, or opts out with forced-color-adjust. One that opts out gets this focus ring. */
+@media (forced-colors: active) {
+  :root {
+    --ring: Highlight;
+  }
+}
+
 /* On paper there's only the sheet of page/printing.stet. With no margin, the page's middle is the
    paper's, and the browser has no room for its own header and footer. */
 @page {

@@ -172,3 +172,28 @@ input::-moz-range-thumb {
     flex-basis: 100%;
   }
 }
+
+@media (forced-colors: active) {
+  input {
+    --input: CanvasText;
+    --primary: Highlight;
+    forced-color-adjust: none;
+  }
+
+  .clarity {
+    height: 7px;
+    border: 1px solid CanvasText;
+  }
+
+  .clarity span {
+    height: 100%;
+    border-radius: 0;
+    background: CanvasText;
+  }
+
+  .ways button[aria-pressed="true"] {
+    color: Canvas;
+    background: CanvasText;
+    box-shadow: none;
+  }
+}

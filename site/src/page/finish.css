@@ -31,10 +31,20 @@
 
 .swatch[aria-pressed="true"] {
   box-shadow: 0 0 0 2px var(--card), 0 0 0 4px var(--primary);
+  outline-offset: 5px;
 }
 
 @media (max-width: 60rem) {
   .preview {
     display: block;
+  }
+}
+
+@media (forced-colors: active) {
+  .swatch {
+    --card: Canvas;
+    --input: CanvasText;
+    --primary: Highlight;
+    forced-color-adjust: none;
   }
 }

@@ -114,3 +114,28 @@ label {
     max-height: 14.5rem;
   }
 }
+
+@media (forced-colors: active) {
+  .choice {
+    outline-offset: -5px;
+  }
+
+  .bar {
+    background: CanvasText;
+  }
+
+  .choice[aria-pressed="true"] {
+    --ring: Canvas;
+    color: Canvas;
+    background: CanvasText;
+    box-shadow: none;
+  }
+
+  .choice[aria-pressed="true"] :is(.worst, b) {
+    color: Canvas;
+  }
+
+  .choice[aria-pressed="true"] .bar {
+    background: Canvas;
+  }
+}

@@ -102,3 +102,10 @@ figcaption i {
     display: block;
   }
 }
+
+@media (forced-colors: active) {
+  .stage {
+    outline: 1px solid CanvasText;
+    background: Canvas;
+  }
+}
