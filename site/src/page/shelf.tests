@@ -1,6 +1,6 @@
 import test_tabs { BrowserTab, css, open_tab, wait }
 import ./helpers {
-  greeting_paths, inside_paths, leans, open_birthday_card, paths, readings, written,
+  greeting_paths, inside_paths, leans, open_birthday_card, open_on_phone, paths, readings, written,
 }
 
 with test_tabs
@@ -168,4 +168,71 @@ test "Undo brings back writing from before a reload, and doesn't lose what was t
   expect written(tab) == ["Welcome!", "", "Earlier"]
   tab.click("Undo")
   expect written(tab) == ["Welcome", "", "Later"]
+}
+
+// What a screen reader calls each kept card's Open button. Its Remove button has to match.
+fn spoken(tab: BrowserTab) -> List<Text> {
+  List.filled_by(names(tab).size, i => {
+    row = ".shelf li:nth-child({i + 1})"
+    name = tab.name_of(css("{row} .picture"))
+    expect tab.name_of(css("{row} .icon")) == "Remove{name.strip_prefix("Open") else ""}"
+    name
+  })
+}
+
+fn keep_writing(tab: BrowserTab, texts: [Str]) {
+  for i, text in texts {
+    tab.type(helpers.fields[i], "")
+    if text != "" { tab.paste(helpers.fields[i], text) }
+  }
+
+  tab.click("Keep on shelf")
+}
+
+test "kept cards show and say their messages, so the right one is removed" {
+  tab = open_tab("/")
+  for message in ["", "For Ann", "For Bob"] { keep_writing(tab, ["", "", message]) }
+  for _ in 0..2 {
+    expect tab.texts(css(".shelf li"))
+      == ["home / away For Bob", "home / away For Ann", "home / away"]
+    expect spoken(tab) == [
+      "Open home / away, message: For Bob",
+      "Open home / away, message: For Ann",
+      "Open home / away",
+    ]
+    tab.reload()
+  }
+
+  tab.click("Remove home / away, message: For Ann")
+  expect spoken(tab) == ["Open home / away, message: For Bob", "Open home / away"]
+}
+
+test "a kept card shows its printed lines, and says its greetings before them" {
+  tab = open_tab("/")
+  message = "Happy birthday, and many happy returns of the day\nLove, Ann"
+  keep_writing(tab, ["Come", "Don't go", message])
+  expect tab.texts(css(".shelf .line"))
+    == ["Happy birthday, and many happy", "returns of the day", "Love, Ann"]
+  keep_writing(tab, ["", "Come", ""])
+  expect spoken(tab) == [
+    "Open home / away, second greeting: Come",
+    "Open home / away, first greeting: Come, second greeting: Don't go, message: Happy birthday, and many happy / returns of the day / Love, Ann",
+  ]
+}
+
+test "on a phone, all of the widest message shows under its card's name" {
+  set_time_limit(120s)
+  tab = open_on_phone("/")
+  lines: List<Text> = List.filled(6, "W".repeat(36))
+  keep_writing(tab, ["", "", lines.join("\n")])
+  expect tab.texts(css(".shelf .line")) == lines
+  expect not tab.overflows_horizontally(css("html, .shelf li, .shelf .line"))
+  (name, row) = (tab.bounding_box(css(".shelf .name")), tab.bounding_box(css(".shelf li")))
+  var bottom = name.y + name.height
+  for line in tab.bounding_boxes(css(".shelf .line")) {
+    expect line.y >= bottom - 0.5
+    bottom = line.y + line.height
+  }
+
+  expect bottom <= row.y + row.height + 0.5
 }
