@@ -123,6 +123,33 @@ def check_shelf(judge, tab, png):
     judge.expect_card("under the pointer, a kept card", tab, ".picture svg", png, TURNED)
 
 
+def check_lookalikes(judge, browser, home):
+    """Keeps cards that would print nearly alike, and looks at each in the same spot on the shelf."""
+    greetings = ["Hi.0A", "Hi.2E.0A", "Hi.2C.0A", ".0AHi", "Hi.0AHi"]
+    messages = ["Il", "lI", "O0", "0O", "a.2Db", "a.2D_b", "W" * 20]
+
+    # Wherever the shelf wraps a line, that mustn't look like a space or a break that was typed.
+    for gap in ["_", ".0A", ".0A.0A"]:
+        messages += ["W" * at + gap + "W" * (20 - at) for at in range(6, 16)]
+    writings = [f"{it}.0A" for it in greetings] + [f".0A.0A{it}" for it in messages]
+    codes = [f"no-on-0.50-0.50-{it}-quill-cream-hints" for it in writings]
+
+    tab = Tab(browser, home, width=390, height=4000)
+    tab.wait_for("#card")
+    tab.run("codes => localStorage.setItem('shelf', JSON.stringify({ codes }))", codes)
+    tab.call("Page.reload")
+    tab.wait_for(f".shelf li:nth-child({len(codes)})")
+    show_only = """place => document.querySelectorAll(".shelf li")
+        .forEach((it, i) => it.style.display = i == place ? "" : "none")"""
+    looks = set()
+    for place in range(len(codes)):
+        tab.run(show_only, place)
+        box = tab.box(".shelf ul")
+        looks.add(tab.screenshot(x=box["x"], y=box["y"], width=box["width"], height=300, scale=1))
+    judge.report(len(looks) == len(codes), f"{len(codes)} kept cards have {len(looks)} looks")
+    tab.run("() => localStorage.clear()")
+
+
 def check_files(judge, tab, downloads, png):
     still = tab.save("Save SVG", downloads / "home-away.svg")
     spinning = tab.save("Save spinning SVG", downloads / "home-away-spinning.svg")
@@ -180,6 +207,9 @@ def main():
         png = check_page(judge, tab, downloads)
         check_shelf(judge, tab, png)
         check_files(judge, tab, downloads, png)
+
+        print("With nearly the same writing:")
+        check_lookalikes(judge, browser, home)
 
         print("Balancing:")
         check_balance(judge, browser, home)

@@ -1,4 +1,5 @@
 import test_tabs { BrowserTab, css, open_tab, wait }
+import ../card/fixtures { text_from, writing_of }
 import ./helpers {
   greeting_paths, inside_paths, leans, open_birthday_card, open_on_phone, paths, readings, written,
 }
@@ -235,4 +236,36 @@ test "on a phone, all of the widest message shows under its card's name" {
   }
 
   expect bottom <= row.y + row.height + 0.5
+}
+
+// Takes a part off the end of a spoken name. No writing has a colon, so none can pass for a label.
+fn take_part(edit name: Text, label: Str) -> Text {
+  (start, some(part)) = name.cut_text(", {label}: ") else return ""
+  expect part != ""
+  found: Text = part
+  name.truncate(start.size)
+  found
+}
+
+test "any kept card's writing can be read back from what's shown and said" (
+  first: List<u8>,
+  second: List<u8>,
+  lines: List<List<u8>>,
+) {
+  set_time_limit(120s)
+  typed = lines[..min(lines.size, 6)].map(picks => text_from(picks, 36)).join("\n")
+  written_card = writing_of(text_from(first, 30), text_from(second, 30), typed)
+  plain = code.read("no-on-0.50-0.50-quill-cream-hints") else panic("the code is valid")
+  tab = open_tab("/")
+  kept_code = code.write(Card { ..plain, writing: written_card })
+  tab.store(:local, "shelf", json.encode(Kept { codes: [kept_code] }))
+
+  // None of these lines is long enough to wrap on paper, and a blank one is printed too.
+  printed = written_card.message.lines().map(line => "{line}")
+  expect tab.texts(css(".shelf .line")) == printed
+  var name = copy spoken(tab)[0]
+  expect take_part(edit name, "message") == printed.join(" / ").replace("  ", " ")
+  expect take_part(edit name, "second greeting") == written_card.second_greeting
+  expect take_part(edit name, "first greeting") == written_card.first_greeting
+  expect name == "Open no / on"
 }
