@@ -82,6 +82,11 @@ itself come from the shelf, a notice offers Undo until it's dismissed. That brin
 fields, mistakes too, and leaves the kept card's words, tuning and paper. Anything that you've typed
 in the meantime gets an Undo of its own.
 
+**On the shelf,** a card shows its whole message under its name, in the lines that would be printed.
+A line that has to wrap further is indented, and a word that has to break is indented more. Its
+greetings are in its picture. Its buttons' spoken names go on with each text that isn't empty, as in
+"Open home / away, second greeting: Bye, message: For Ann / Love, Bob". A blank line is kept in both.
+
 ## Printing
 
 "Print card" and the browser's own Print give one landscape page, for A4 or US Letter. Fold its left

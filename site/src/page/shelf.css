@@ -51,3 +51,26 @@ li {
 .name {
   font: italic 0.95rem var(--font-heading);
 }
+
+/* The face has serifs, so that I and l differ. */
+.message {
+  grid-column: 1 / -1;
+  font: 0.875rem / 1.3 var(--font-heading);
+}
+
+/* The rest of a line that wraps is indented, so that it doesn't look like a line of its own. */
+.line {
+  min-height: 1lh;
+  padding-inline-start: 0.75em;
+  text-indent: -0.75em;
+}
+
+/* The rest of a word that has to break is indented further, so that it doesn't look like two. */
+.line span {
+  display: inline-block;
+  max-width: 100%;
+  overflow-wrap: anywhere;
+  text-indent: 0;
+  text-indent: 1.5em hanging;
+  vertical-align: top;
+}

@@ -6,9 +6,11 @@ import widgets/toasts
 import ../card/code
 import ../card/drawing { Card, Drawing }
 import ../rules/words { spell }
+import ../rules/writing { Field, Writing }
 import ./art { CardArt }
 import ./save_button { SaveButton }
 import ./studio
+import ./writing_desk
 
 // The cards' codes, with the newest first.
 data Kept { codes: List<Text> = [] }
@@ -76,21 +78,51 @@ pub view Shelf() {
   </section>
 }
 
+// The end of a kept card's spoken name. No writing has a colon or a slash to be confused with
+// these.
+fn describe(written: Writing) -> Text {
+  var description = ""
+  for field in Field.all {
+    text = written.text(field)
+    if text == "" { continue }
+    label = writing_desk.label(field).lower_ascii()
+    description.add(", {label}: {writing.lines_of(text).join(" / ")}")
+  }
+
+  description
+}
+
 view KeptCard(card: Card, name: Str, on.remove) {
+  live spoken = "{name}{describe(card.writing)}"
+
   fn open() {
     studio.open(card)
     Window.scroll_into_view("masthead")
   }
 
   <li>
-    <button class="plain picture" aria-label="Open {name}" on.click={open()}>
+    <button class="plain picture" aria-label="Open {@spoken}" on.click={open()}>
       <svg viewBox="-350 -210 700 420" aria-hidden="true">
         <CardArt drawing={Drawing.of(card)}/>
       </svg>
     </button>
     <span class="name">{name}</span>
-    <button class="ghost icon small" aria-label="Remove {name}" on.click={on.remove()}>
+    <button class="ghost icon small" aria-label="Remove {@spoken}" on.click={on.remove()}>
       <Icon name={icons.x}/>
     </button>
+    if card.writing.message != "" { <Message text={card.writing.message}/> }
   </li>
+}
+
+view Message(text: Str) {
+  <div class="message">
+    for i, line in writing.lines_of(text) key i {
+      <div class="line">
+        for j, run in line.words().list() key j {
+          if j > 0 { " " }
+          <span>{run}</span>
+        }
+      </div>
+    }
+  </div>
 }

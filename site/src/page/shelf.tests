@@ -134,7 +134,7 @@ test "a kept card brings back all of its writing, and another message makes anot
   tab = open_birthday_card()
   tab.click("Keep on shelf")
   later = open_tab("/")
-  later.click("Open mom / wow")
+  open_kept(later, 1)
   expect paths(later, "#card .greetings") == paths(tab, "#card .greetings")
   expect inside_paths(later) == inside_paths(tab) and later.is_visible("On your shelf")
   later.press_in("Message", "!")
