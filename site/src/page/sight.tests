@@ -49,3 +49,54 @@ test "under the note about a tangled pair, the reason for refusing a partner is 
   expect shows_refusal(tab, screen, "The pen can't draw “0”. Use the letters A to Z.")
   expect readings(tab) == before and before[0] == word
 }
+
+// The first is the smallest window in which the card stays on show as the page scrolls.
+const screens: List<Screen> = [
+  Screen { width: 961, height: 736 },
+  Screen { width: 1280, height: 800 },
+  Screen { width: 1920, height: 1080 },
+  Screen { width: 1280, height: 720 },
+  Screen { width: 844, height: 390 },
+  Screen { width: 340, height: 700 },
+]
+
+// Has everything that takes up room: kept cards, a notice that stays, the widest word with its note
+// and captions, and mistakes in the word and in a long message.
+fn open_crowded(screen: Screen) -> BrowserTab {
+  tab = open_in(screen)
+  tab.set_frame_rate(10)
+  codes = List.filled_by(5, i => "\"no-on-0.{i}-0.50-quill-cream-hints\"")
+  tab.store(:local, "shelf", "\{\"codes\":[{codes.join(",")}]}")
+  tab.paste("Message", "Hi")
+  tab.focus(css(".shelf li:first-child .picture"))
+  tab.press("enter")
+  tab.paste("Message", "More\n".repeat(20))
+  tab.type("Type a word", "")
+  tab.paste("Type a word", "wmwmwmwmwmwm")
+  tab.paste("Type a word", " wm")
+  expect tab.is_visible("Undo") and tab.has_text(css(".summary"), "tangled")
+  tab
+}
+
+test "in any window, wherever it's scrolled, every reason for refusing a partner is in sight" {
+  set_time_limit(120s)
+  screen = screens[each(0..screens.size)]
+  tab = open_crowded(screen)
+  for (own, reason) in [
+    ("mmmmmmmmmmm", "“mmmmmmmmmmm” has 11 letters, and a partner for “wmwmwmwmwmwm” needs 12."),
+    ("b", "Type at least 2 letters."),
+    ("congratulations", "A card has room for 12 letters at most."),
+    ("a b", "Use just one word, with no spaces."),
+    ("b0b", "The pen can't draw “0”. Use the letters A to Z."),
+  ] {
+    tab.type(css("#own-partner"), own)
+
+    // The second and third tries get the same reason again, after it has been scrolled away.
+    field = tab.bounding_box(css("#own-partner"))
+    for distance in [field.y + field.height - F64(screen.height), -5000.0, 5000.0] {
+      tab.scroll_by(css(".summary"), 0.0, distance)
+      tab.press("enter")
+      expect shows_refusal(tab, screen, reason)
+    }
+  }
+}
