@@ -115,6 +115,24 @@ h2 {
     z-index: 1;
   }
 
+  /* Scrolling can't show more of this column, so all of it fits below the masthead. The list of
+     partners gives up the room. */
+  .hunt {
+    max-height: calc(100vh - 5.5rem);
+  }
+
+  .partners {
+    display: flex;
+    flex-direction: column;
+    min-height: 0;
+  }
+
+  /* With room for a reason of two lines, the field stays still when a partner is refused. */
+  .partners form {
+    flex: none;
+    min-height: 6.375rem;
+  }
+
   .stage {
     box-shadow: 0 0 0 0.75rem var(--desk);
   }

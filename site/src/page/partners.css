@@ -1,5 +1,5 @@
 .summary {
-  margin-block: 0.375rem 0.625rem;
+  margin-block: 0 0.625rem;
   color: var(--muted-foreground);
   font-size: 0.8125rem;
 }
@@ -91,6 +91,7 @@ li {
 form {
   display: block;
   margin-top: 0.75rem;
+  scroll-margin-bottom: 0.375rem;
 }
 
 label {

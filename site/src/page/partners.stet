@@ -4,6 +4,7 @@ import ../rules/design { Design }
 import ../rules/ranking { Suggestion, grade }
 import ../rules/words { spell }
 import ./art { Specimen }
+import ./sight
 import ./studio
 import ./word_field
 
@@ -75,15 +76,25 @@ view OwnPartner() {
   var text = ""
   var problem = ""
 
+  action refuse(reason: Text) {
+    restart if running
+
+    @problem = reason
+    await next_draw()
+    sight.bring_into_sight("#own-form")
+  }
+
   fn submit() {
     own = words.parse(@text) catch mistake {
-      @problem = word_field.explain(mistake)
+      refuse(word_field.explain(mistake))
       return
     }
 
     @problem = ""
     if not studio.try_partner(own) {
-      @problem = "“{spell(own)}” has {own.size} letters, and a partner for “{spell(studio.word)}” needs {studio.word.size}."
+      refuse(
+        "“{spell(own)}” has {own.size} letters, and a partner for “{spell(studio.word)}” needs {studio.word.size}."
+      )
     }
   }
 
@@ -92,7 +103,7 @@ view OwnPartner() {
     submit()
   }
 
-  <form on.submit={submit()}>
+  <form id="own-form" on.submit={submit()}>
     <label for="own-partner">"Or a partner of your own, such as a name"</label>
     <div class="own">
       <input
