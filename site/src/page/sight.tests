@@ -100,3 +100,30 @@ test "in any window, wherever it's scrolled, every reason for refusing a partner
     }
   }
 }
+
+fn press_until(tab: BrowserTab, screen: Screen, key: Str, last: Str) {
+  for _ in 0..150 {
+    tab.press(key)
+    expect is_in_sight(tab, screen, ":focus")
+    if tab.is_focused(last) { return }
+  }
+
+  panic("the focus never came to {last}")
+}
+
+test "Shift+Tab brings the message out from behind the card, and every control after it" {
+  set_time_limit(120s)
+  screen = each(
+    Screen { width: 1280, height: 800 },
+    Screen { width: 1536, height: 740 },
+    Screen { width: 1920, height: 950 },
+  )
+  tab = open_in(screen)
+  tab.scroll_by(css(".masthead"), 0.0, 5000.0)
+  tab.click("Quill")
+  tab.press("shift+tab")
+  for key in ["H", "e", "l", "l", "o"] { tab.press(key) }
+  expect tab.value("Message") == "Hello" and is_in_sight(tab, screen, "#message")
+  press_until(tab, screen, "shift+tab", "Balance")
+  press_until(tab, screen, "tab", "Keep on shelf")
+}
