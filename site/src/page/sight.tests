@@ -12,16 +12,17 @@ fn open_in(screen: Screen, address: Str = "/") -> BrowserTab {
   tab
 }
 
-// All of the element is in the window, and neither the card's table nor a notice lies over it.
+// The card's table and the notices float over the page. The other two are on either side of the
+// list of partners, so one that's scrolled out of that list would meet them.
+const covers = ":is(.stage, .toast, .summary, .partners form)"
+
+// All of the element is in the window, and it overlaps nothing that could hide it.
 fn is_in_sight(tab: BrowserTab, screen: Screen, selector: Str) -> Bool {
   box = tab.bounding_box(css(selector))
-  if box.y < -0.5 or box.y + box.height > F64(screen.height) + 0.5 { return false }
-  [".stage", ".toasts"].all(cover => {
-    tab.count(css(cover)) == 0
-      or not tab.is_visible(css(cover))
-      or tab.count(css("{cover} :is({selector})")) > 0
-      or not tab.bounding_box(css(cover)).overlaps(box)
-  })
+  with_covers = tab.bounding_boxes(css("{selector}, {covers}:not(:has({selector}))"))
+  box.y >= -0.5
+    and box.y + box.height <= F64(screen.height) + 0.5
+    and with_covers.count(other => other.overlaps(box)) == 1
 }
 
 fn shows_refusal(tab: BrowserTab, screen: Screen, reason: Str) -> Bool {
@@ -126,4 +127,23 @@ test "Shift+Tab brings the message out from behind the card, and every control a
   expect tab.value("Message") == "Hello" and is_in_sight(tab, screen, "#message")
   press_until(tab, screen, "shift+tab", "Balance")
   press_until(tab, screen, "tab", "Keep on shelf")
+}
+
+test "in any window, each control that Tab or Shift+Tab reaches is in sight" {
+  set_time_limit(120s)
+  screen = screens[each(0..screens.size)]
+  tab = open_crowded(screen)
+  press_until(tab, screen, "tab", "Undo")
+  press_until(tab, screen, "shift+tab", "Type a word")
+}
+
+test "typing brings a field back from behind the card" {
+  set_time_limit(120s)
+  (screen, id) = (screens[1], each("#first_greeting", "#message"))
+  tab = open_in(screen)
+  tab.click(css(id))
+  tab.scroll_by(css(".summary"), 0.0, 5000.0)
+  expect not is_in_sight(tab, screen, id)
+  tab.press("H")
+  expect is_in_sight(tab, screen, id)
 }
