@@ -25,6 +25,11 @@ main {
   padding: 1rem 1.5rem 3rem;
 }
 
+/* The end of the page can be scrolled out from under three notices. */
+main:has(.toast) {
+  padding-bottom: 12rem;
+}
+
 .masthead {
   display: flex;
   flex-wrap: wrap;
@@ -97,6 +102,11 @@ h2 {
   background: var(--card);
 }
 
+/* This leaves room for a focus ring at the window's edge. */
+:focus {
+  scroll-margin-block: 0.25rem;
+}
+
 .problem {
   color: var(--alarm);
   font-size: 0.875rem;
@@ -137,8 +147,10 @@ h2 {
     box-shadow: 0 0 0 0.75rem var(--desk);
   }
 
-  .stage ~ section :is(button, input, textarea) {
-    scroll-margin-top: 32rem;
+  /* The browser scrolls a focused control, or its caret, clear of the card. This is more than the
+     card's table ever takes, and leaves room for the tallest message field. */
+  html:has(.stage ~ section :focus) {
+    scroll-padding-top: 29.5rem;
   }
 }
 

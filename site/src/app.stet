@@ -7,6 +7,7 @@ import ./page/finish { Finish }
 import ./page/partners { Partners }
 import ./page/printing { Sheet }
 import ./page/shelf { Shelf }
+import ./page/sight
 import ./page/stage { Stage }
 import ./page/studio
 import ./page/word_field { WordField }
@@ -23,7 +24,7 @@ claim before shelf.put(card, _) {
 }
 
 view Page() {
-  <main>
+  <main on.keyup={sight.follow_tab(event)}>
     <header id="masthead" class="masthead">
       <h1>"Words That Turn " <span>"Over"</span></h1>
       <p>"Find the word that yours becomes upside down, and letter a card that says both."</p>

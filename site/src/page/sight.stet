@@ -15,3 +15,8 @@ pub fn bring_into_sight(selector: Str) {
     window.scroll_by(top: box.y + box.height + clearance - notices.y)
   }
 }
+
+// By itself, a browser may show just a corner of the control, or only a field's caret.
+pub fn follow_tab(key: KeyEvent) {
+  if key.key == "Tab" and not (key.ctrl or key.alt or key.meta) { bring_into_sight(":focus") }
+}
