@@ -29,10 +29,9 @@ It's written in Stet, whose pages are experimental. It has only been tried in Ch
 4. **Add your writing,** if you like. See "Writing".
 5. **Finish and save.** Choose a pen and paper. Save a PNG, an SVG or an SVG that spins, print the
    card, copy a link, or keep the card on a shelf in your browser. The address follows the card, a
-   third of a second behind. A link that has been cut short is refused, unless it's of the older kind
-   that ends in a number, and has lost only part of that number. A link or a kept card always opens
-   with the writing, letter forms and leans that it was made with, though a touch-up to a form's own
-   strokes may show.
+   third of a second behind. A link that has been cut short is refused, but see "Limits". A link or
+   a kept card always opens with the writing, letter forms and leans that it was made with, though a
+   touch-up to a form's own strokes may show.
 
 Nothing can be saved, printed, copied or kept while the word or any of the writing shows a mistake.
 The six buttons look unavailable, and a note above them names each field that's wrong, and says why.
@@ -41,6 +40,9 @@ was already being made still arrives, and Undo still puts a removed card back on
 
 Click the card to turn it over, or drag it around. It spins until you change its words, shapes or
 writing, unless your device asks for less motion.
+
+In high contrast (forced colors), the page takes the theme's colors, and the chosen partner and ways
+have those reversed. The card and the paper swatches keep their own.
 
 Strain is the toy's estimate, tuned by eye, and you may read a shape differently. Words of up to
 six letters work best, and many long ones have no good partner.
@@ -93,6 +95,16 @@ greetings are in its picture. Its buttons' spoken names go on with each text tha
 half behind, and then its top half behind. The front is upright in the bottom right quarter, at least
 120 mm wide, and the message is upside down in the top left. Both keep 8 mm from the edges and folds,
 if the dialog's scale and margins are left alone. During a mistake, the browser prints only the note.
+
+## Limits
+
+- Removing a kept card gives up its writing, once that notice's Undo has gone.
+- A reload keeps only a field's last good text, and only the current card's tuning.
+- Touching the card stops its spin, even to scroll.
+- Very large text may spill sideways on a phone.
+- An older link that has lost part of its last number still opens.
+- A tap on a slider sets it, even if it was only meant to stop the page from gliding.
+- With more than three notices showing, one may cover the focused control until it's dismissed.
 
 ## The rules that it keeps
 
@@ -167,6 +179,19 @@ experimental model of a page.
 that's cut short is refused.**
 - Only tested: generated writing is read back from its link, which is also cut at every character.
   Every way of every pair is compared with a record. See "Changing the alphabet".
+
+**A swipe that scrolls the page never changes a card's tuning.**
+- Only tested: swipes from a slider, with one finger and two, on an emulated touch screen.
+
+**Two kept cards whose writing would print differently never look or sound the same on the shelf.**
+- Only tested: generated writing is read back from the shelf's text and spoken names, and cards that
+  are nearly alike are compared by screenshot.
+
+**You can see the control that you've tabbed to, in high contrast too, and the reason that your
+partner was refused.**
+- Only tested: every control, by Tab and Shift+Tab, and every kind of reason, in six sizes of window.
+  test/contrast.py looks at each focus ring and each part of the page, in emulated light and dark
+  contrast themes.
 
 The proofs about spacing and fitting take it that the strokes have some width, and aren't enormous.
 That too is only tested.

@@ -1,5 +1,8 @@
 # Reviews
 
+Nothing below is still open. The bugs and the scroll from a slider are fixed, and the owner has
+accepted the rest, which README.md lists under "Limits".
+
 ## 2027-01-09, a second review, of 666b280
 
 **Three bugs, all in what the page lets you see.** None gives a wrong card or loses work. They were

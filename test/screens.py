@@ -3,6 +3,7 @@
 
 Each view of the card is compared with the saved PNG, whose own pixels are checked by
 site/src/page/downloads.tests. A view has to match it the right way up, and no other way.
+Kept cards with nearly the same writing have to look different.
 The printed sheet is checked by sheet.py. "Balance" is timed here too, since it needs a real clock.
 """
 
