@@ -97,7 +97,8 @@ def check_page(judge, tab, downloads):
 
     judge.expect_card("the card", tab, ".near svg", png, UPRIGHT)
     judge.expect_card("the turned view", tab, ".far svg", png, TURNED)
-    if tab.box(".preview")["width"] > 0:
+    is_phone = tab.box(".preview")["width"] > 0
+    if is_phone:
         judge.expect_card("the preview", tab, ".preview", png, UPRIGHT)
     tile = ".tile:nth-child(4) .side"
     judge.expect_specimen("a tile's first view", tab, f"{tile}:first-child svg", UPRIGHT)
@@ -108,6 +109,9 @@ def check_page(judge, tab, downloads):
     wait_for_rest(tab, 180)
     judge.expect_card("after a turn, the card", tab, ".near svg", png, TURNED)
     judge.expect_card("after a turn, the turned view", tab, ".far svg", png, UPRIGHT)
+    if is_phone:
+        judge.expect_card("after a turn, the card in step 4", tab, ".writing .front", png, UPRIGHT)
+        judge.expect_card("after a turn, the preview", tab, ".preview", png, TURNED)
     return png
 
 

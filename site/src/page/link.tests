@@ -56,6 +56,13 @@ test "the card outlasts a reload" {
   expect readings(tab) == ["home", "home"] and leans(tab) == ["70", "50", "50", "50"]
 }
 
+test "an older link opens with no notice, and the address changes to today's order" {
+  tab = open_tab("/?card=no-on-brush-moss-bare-0.50-2.35")
+  wait(2s)
+  expect tab.count(css(".toast")) == 0
+  expect tab.address().ends_with("?card=no-on-0.50-2.35-brush-moss-bare")
+}
+
 test "a link whose words differ in length is refused" {
   tab = open_tab("/?card=no-one-quill-cream-hints-0.50-0.50")
   expect readings(tab) == ["home", "away"]

@@ -1,4 +1,4 @@
-import test_tabs { css, open_tab }
+import test_tabs { BrowserTab, css, open_tab }
 import ../card/ink
 import ./helpers { listed_strain, paths, readings }
 
@@ -78,6 +78,22 @@ test "a partner of your own has to be as long as the word" {
   expect readings(tab) == ["home", "noel"] and tab.texts(css("#own-problem")).join("") == ""
   tab.click("Itself")
   expect readings(tab) == ["home", "home"]
+}
+
+fn reason(tab: BrowserTab) -> Text { tab.texts(css("#own-problem")).join("") }
+
+test "a refused partner's reason has no advice on greetings, and goes with typing or a new word" {
+  tab = open_tab("/")
+  tab.type(css("#own-partner"), "to me")
+  tab.click("Try it")
+  expect reason(tab) == "Use just one word, with no spaces."
+  tab.type(css("#own-partner"), "bob")
+  expect reason(tab) == ""
+  tab.click("Try it")
+  expect reason(tab) == "“bob” has 3 letters, and a partner for “home” needs 4."
+  tab.click("Type mom")
+  expect tab.value(css("#own-partner")) == "" and reason(tab) == ""
+  expect readings(tab) == ["mom", "wow"]
 }
 
 test "the page admits it when a word has no good partner" {

@@ -221,6 +221,19 @@ test "a kept card shows its printed lines, and says its greetings before them" {
   ]
 }
 
+test "two messages that print alike are spoken alike, and each is opened as it was typed" {
+  tab = open_tab("/")
+  wrapped = "Happy birthday, and many happy returns of the day"
+  broken = "Happy birthday, and many happy\nreturns of the day"
+  for message in [wrapped, broken] { keep_writing(tab, ["", "", message]) }
+  name = "Open home / away, message: Happy birthday, and many happy / returns of the day"
+  expect spoken(tab) == [name, name]
+  open_kept(tab, 2)
+  expect tab.value("Message") == wrapped
+  open_kept(tab, 1)
+  expect tab.value("Message") == broken
+}
+
 test "on a phone, all of the widest message shows under its card's name" {
   set_time_limit(120s)
   tab = open_on_phone("/")

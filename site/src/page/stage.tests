@@ -1,5 +1,5 @@
 import test_tabs { BrowserTab, css, open_blank_tab, open_tab, wait }
-import ./helpers { captions, open_pair, paths, readings }
+import ./helpers { captions, leans, open_on_phone, open_pair, paths, readings }
 
 with test_tabs
 
@@ -119,6 +119,45 @@ test "tuning stops a spinning card, but leaves one that was turned by hand" {
   tab.type("Type a word", "noon")
   wait(2s)
   expect pose(tab) == upright
+}
+
+test "a new pen, paper or corners leave the card spinning, but writing stops it" {
+  tab = open_tab("/")
+  for control in ["Brush", "Moss paper", "Words in the corners"] { tab.click(control) }
+  wait(5s)
+  expect pose(tab) == upside_down and tab.is_visible("Stop")
+  tab.type("Message", "Hi")
+  expect tab.is_visible("Spin")
+  wait(5s)
+  expect pose(tab) == upright
+}
+
+test "Balance leaves a card that was turned by hand, and its meters and caption agree" {
+  tab = open_tab("/?card=emma-liam-0.50-0.50-0.50-0.50-quill-cream-hints")
+  tab.click("Turn it over")
+  wait(2s)
+  tab.click("Balance")
+  wait(2s)
+  expect pose(tab) == upside_down and leans(tab) == ["33", "58", "50", "73"]
+  expect tab.texts(css(".verdict")) == [
+    "looks like w", "barely m", "fair m", "fair a", "clear m", "looks like w", "fair a", "fair l",
+  ]
+  expect captions(tab)[0] == "This way up, it's meant to read liam, but may look like lwam"
+}
+
+// test/screens.py looks at the pixels of these two.
+test "on a phone, the small card in step 4 stays upright, and the one in step 5 turns" {
+  set_time_limit(120s)
+  tab = open_on_phone("/")
+  tab.type("First greeting", "Come")
+  tab.click("Turn it over")
+  wait(2s)
+  expect pose(tab) == upside_down and tab.attribute(css("#card > #front"), "transform") is none
+  for (small_card, shown) in [(".writing .front", "#front"), (".finish .preview", "#card")] {
+    expect tab.bounding_box(css(small_card)).width > 200.0
+    expect tab.attribute(css("{small_card} use"), "href") == shown
+    expect tab.attribute(css("{small_card} use"), "transform") is none
+  }
 }
 
 test "the card can be clicked or dragged around" {
