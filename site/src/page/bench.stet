@@ -1,5 +1,4 @@
 // The bench has a tile for each shape, which shows both of its readings and lets them be tuned.
-import browser
 import ../card/style { Pen }
 import ../rules/design { Lean, Pair, Tuning, WayIndex, ways_per_pair }
 import ../rules/ranking { grade }
@@ -8,6 +7,7 @@ import ../shapes/geometry { Stroke }
 import ../shapes/reader { Reading }
 import ../shapes/ways
 import ./art { Specimen }
+import ./lean_slider { LeanSlider }
 import ./studio
 
 pub view Bench() {
@@ -66,77 +66,6 @@ view Tile(number: Int, pair: Pair, tuning: Tuning, pen: Pen, on.lean: Lean, on.w
     }
     <WayChoices number={number} pair={pair} chosen={tuning.way} pen={pen} on.pick={on.way(value)}/>
   </li>
-}
-
-// A browser moves a slider's thumb as soon as a finger lands, before it knows whether that's a tap,
-// a drag or the start of a scroll. So the lean waits for the finger to lift or to go sideways.
-type Finger =
-  | away
-  // A pointer is down. It's a mouse unless a touch follows.
-  | landing
-  | resting(tapped: Lean?)
-  | moving
-  | dragging(from: Lean)
-  | scrolling
-
-view LeanSlider(number: Int, pair: Pair, lean: Lean, on.slide: Lean) {
-  var finger = Finger.away
-
-  fn touch() {
-    match @finger {
-      :landing => @finger = :resting(none)
-      // A finger that joins a scroll isn't reported as a pointer.
-      :away => @finger = :scrolling
-      else => {}
-    }
-  }
-
-  fn move_thumb(to: Lean) {
-    if @finger is :moving { @finger = :dragging(lean) }
-    match @finger {
-      :resting(_) => @finger = :resting(to)
-      :scrolling => {}
-      else => on.slide(to)
-    }
-  }
-
-  // If the page is still gliding, a swipe can drag the thumb before it's taken for a scroll.
-  fn give_way_to_scroll() {
-    if @finger is :dragging(from) { on.slide(from) }
-    @finger = if @finger is :away | :landing { :away } else { :scrolling }
-  }
-
-  fn lift(handle: EventHandle) {
-    ended = browser.event_of(handle)?.as<TouchEvent>() else panic("a touch has ended")
-    if not ended.target_touches.is_empty() { return }
-    if @finger is :resting(some(tapped)) { on.slide(tapped) }
-    @finger = :away
-  }
-
-  <div class="slider">
-    <span aria-hidden="true">{pair.upright.name}</span>
-    <input
-      type="range"
-      min="0"
-      max="100"
-      aria-label="Lean of shape {number}"
-      aria-valuetext={describe_lean(pair, lean)}
-      value={lean}
-      on.input={move_thumb(value)}
-      on.pointerdown={if @finger is :away { @finger = :landing }}
-      on.pointerup={if @finger is :landing { @finger = :away }}
-      on.pointercancel={give_way_to_scroll()}
-      on.touchstart={touch()}
-      on.touchmove={if @finger is :resting(_) { @finger = :moving }}
-      on.touchend={lift(event.handle)}
-      on.touchcancel={@finger = :away}
-    />
-    <span aria-hidden="true">{pair.turned.name}</span>
-  </div>
-}
-
-fn describe_lean(pair: Pair, lean: Lean) -> Text {
-  "{100 - lean}% upright {pair.upright.name}, {lean}% turned {pair.turned.name}"
 }
 
 // One reading of a shape, with the toy's opinion of how clear it is.
