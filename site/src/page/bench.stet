@@ -1,7 +1,7 @@
 // The bench has a tile for each shape, which shows both of its readings and lets them be tuned.
 import ../card/style { Pen }
 import ../rules/design { Lean, Pair, Tuning, WayIndex, ways_per_pair }
-import ../rules/ranking { grade }
+import ../rules/ranking { Grade, grade }
 import ../rules/words { Letter }
 import ../shapes/geometry { Stroke }
 import ../shapes/reader { Reading }
@@ -49,6 +49,7 @@ pub view Bench() {
 view Tile(number: Int, pair: Pair, tuning: Tuning, pen: Pen, on.lean: Lean, on.way: WayIndex) {
   live shape = ways.shape(pair, tuning)
   live strain = ways.strain(pair, tuning.way)
+  live readings = reader.read_both_ways(pair, @shape)
 
   <li class="tile {grade(@strain).name}">
     <div class="heading">
@@ -56,8 +57,20 @@ view Tile(number: Int, pair: Pair, tuning: Tuning, pen: Pen, on.lean: Lean, on.w
       <span class="strain">"{grade(@strain).name} " <b>"{@strain}"</b></span>
     </div>
     <div class="readings">
-      <Side intended={pair.upright} strokes={@shape} pen={pen} is_turned={false}/>
-      <Side intended={pair.turned} strokes={@shape} pen={pen} is_turned={true}/>
+      <Side
+        intended={pair.upright}
+        reading={@readings.upright}
+        strokes={@shape}
+        pen={pen}
+        is_turned={false}
+      />
+      <Side
+        intended={pair.turned}
+        reading={@readings.turned}
+        strokes={@shape}
+        pen={pen}
+        is_turned={true}
+      />
     </div>
     if ways.has_slider(pair, tuning.way) {
       <LeanSlider number={number} pair={pair} lean={tuning.lean} on.slide={on.lean(value)}/>
@@ -69,31 +82,37 @@ view Tile(number: Int, pair: Pair, tuning: Tuning, pen: Pen, on.lean: Lean, on.w
 }
 
 // One reading of a shape, with the toy's opinion of how clear it is.
-view Side(intended: Letter, strokes: [Stroke], pen: Pen, is_turned: Bool) {
-  live reading =
-    reader.read_as(intended, if is_turned { geometry.turn(strokes) } else { strokes.list() })
-  live length = @reading.meter_length()
-  live doubt = 100 - @length
-  live is_misread = @reading.mistaken_for is not none
+view Side(intended: Letter, reading: Reading, strokes: [Stroke], pen: Pen, is_turned: Bool) {
+  live length = reading.meter_length()
+  live clarity = clarity_of(@length)
 
-  <div class="side {grade(@doubt).name}" class.misread={@is_misread}>
+  <div class="side {@clarity.colored_as.name}" class.misread={reading.is_misread()}>
     <Specimen strokes={strokes} pen={pen} is_turned={is_turned}/>
     <span class="clarity" aria-hidden="true"><span style.width="{@length}%"></span></span>
     <span class="verdict">
-      if @reading.mistaken_for is some(rival) {
+      if reading.mistaken_for is some(rival) {
         "looks like {rival.name}"
       } else {
-        "{clarity(grade(@doubt))} {intended.name}"
+        "{@clarity.name} {intended.name}"
       }
     </span>
   </div>
 }
 
-table clarity(doubt: ranking.Grade) -> Str {
-  :natural  => "clear"
-  :easy     => "fair"
-  :strained => "weak"
-  :tangled  => "barely"
+// What a meter says. It borrows a strain's colors, so that green is good all over the page.
+table Clarity | colored_as: Grade {
+  clear       | :natural
+  fair        | :easy
+  weak        | :strained
+  barely      | :tangled
+}
+
+// This goes by the length that's drawn, so two meters that look the same say the same.
+table clarity_of(meter_length: Int) -> Clarity {
+  80..    => :clear
+  55..=79 => :fair
+  36..=54 => :weak
+  else    => :barely
 }
 
 view WayChoices(number: Int, pair: Pair, chosen: WayIndex, pen: Pen, on.pick: WayIndex) {

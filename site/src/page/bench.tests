@@ -149,3 +149,16 @@ test "a meter is full when its reading is beyond doubt" {
   expect tab.attribute(css(".tile:nth-child(3) .side:last-child .clarity span"), "style")
     == "width: 0%;"
 }
+
+test "a meter's word and color change at lengths of 80, 55 and 36" {
+  for (longest, shortest, word, color) in [
+    (100, 80, "clear", "natural"),
+    (79, 55, "fair", "easy"),
+    (54, 36, "weak", "strained"),
+    (35, 0, "barely", "tangled"),
+  ] {
+    for length in shortest..=longest {
+      expect clarity_of(length).name == word and clarity_of(length).colored_as.name == color
+    }
+  }
+}

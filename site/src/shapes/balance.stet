@@ -1,7 +1,6 @@
 // Finds the lean at which each shape of a design reads best.
 import ../rules/design { Design, Lean, Pair, Tuning, WayIndex, even_lean }
-import ./geometry
-import ./reader
+import ./reader { Readings }
 import ./ways
 
 // Further out than these, one letter all but vanishes.
@@ -14,12 +13,10 @@ data Trial { lean: Lean, misread: Int, shorter: Int }
 fn Trial.of(pair: Pair, way: WayIndex, lean: Lean) -> Trial {
   claim result.lean == lean and 0 <= result.misread <= 2 and 0 <= result.shorter <= 100
 
-  shape = ways.shape(pair, Tuning { way, lean })
-  upright = reader.read_as(pair.upright, shape)
-  turned = reader.read_as(pair.turned, geometry.turn(shape))
+  Readings { upright, turned } = reader.read_both_ways(pair, ways.shape(pair, Tuning { way, lean }))
   Trial {
     lean,
-    misread: [upright, turned].count(reading => reading.mistaken_for is not none),
+    misread: [upright, turned].count(reading => reading.is_misread()),
     shorter: min(upright.meter_length(), turned.meter_length()),
   }
 }

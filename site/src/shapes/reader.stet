@@ -1,6 +1,7 @@
 // Judges how a shape would be read at a glance. It blurs the shape into a coarse impression of
 // where its ink lies and which way it runs, and compares that with every form in the alphabet.
 import math { pi }
+import ../rules/design { Pair }
 import ../rules/words { Letter }
 import ./alphabet
 import ./geometry { Point, Span, Stroke, points_per_stroke }
@@ -87,13 +88,25 @@ pub data Reading {
   mistaken_for: Letter?,
 }
 
+pub fn Reading.is_misread(self) -> Bool { @mistaken_for is not none }
+
 // How much of its meter a reading fills, in whole percents.
 pub fn Reading.meter_length(self) -> Int { 100 - @doubt.round().to_int_clamped(0, 100) }
+
+pub data Readings { upright: Reading, turned: Reading }
+
+// The meters, the captions, Balance and the strains all come from this, so they can't disagree.
+pub fn read_both_ways(pair: Pair, shape: [Stroke]) -> Readings {
+  Readings {
+    upright: read_as(pair.upright, shape),
+    turned: read_as(pair.turned, geometry.turn(shape)),
+  }
+}
 
 // A rival letter starts to distract when it's this close to being the better match.
 const safe_lead = 8.0
 
-pub fn read_as(intended: Letter, strokes: [Stroke]) -> Reading {
+fn read_as(intended: Letter, strokes: [Stroke]) -> Reading {
   impression = Impression.of(strokes)
   var own = F64.infinity(), rival = intended, rival_difference = F64.infinity()
   for (letter, known) in known_forms {

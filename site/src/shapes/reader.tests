@@ -12,6 +12,13 @@ test "a turned n is read as a u" {
   expect read_as(:n, turned).mistaken_for == :u
 }
 
+test "a shape is read as its first letter upright, and as its second turned over" {
+  as_meant = read_both_ways(Pair { upright: :n, turned: :u }, form("n", "small"))
+  expect as_meant.upright.doubt < 1.0 and as_meant.turned.doubt < 1.0
+  swapped = read_both_ways(Pair { upright: :u, turned: :n }, form("n", "small"))
+  expect swapped.upright.mistaken_for == :n and swapped.turned.mistaken_for == :u
+}
+
 test "an A with a faint crossbar is more doubtful, but is still an A" {
   var faint = form("a", "capital")
   faint[2].weight = 0.35

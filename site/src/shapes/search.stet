@@ -25,8 +25,8 @@ const typical_length = 380.0
 fn assess(upright: Form, turned: Form) -> Candidate {
   fit = Fit.of(upright.strokes, turned.strokes)
   shape = blend(fit, even_lean)
-  a = reader.read_as(upright.letter, shape).doubt
-  b = reader.read_as(turned.letter, geometry.turn(shape)).doubt
+  readings = reader.read_both_ways(Pair { upright: upright.letter, turned: turned.letter }, shape)
+  (a, b) = (readings.upright.doubt, readings.turned.doubt)
   flaws = 0.4 * max(a, b) + 0.15 * min(a, b) + 0.45 * fit.mismatch
 
   // The same flaws are harder to see past in a busy shape than in a simple one.

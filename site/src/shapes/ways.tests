@@ -25,9 +25,9 @@ test "every way of every pair can be slid to a clear reading of either letter" {
     for turned in Letter.all {
       pair = Pair { upright, turned }
       for way in 0..ways_per_pair {
-        expect reader.read_as(upright, shape(pair, Tuning { way, lean: 0 })).doubt < 2.0
-        at_far_end = geometry.turn(shape(pair, Tuning { way, lean: 100 }))
-        expect reader.read_as(turned, at_far_end).doubt < 2.0
+        (near, far) = (shape(pair, Tuning { way, lean: 0 }), shape(pair, Tuning { way, lean: 100 }))
+        expect reader.read_both_ways(pair, near).upright.doubt < 2.0
+        expect reader.read_both_ways(pair, far).turned.doubt < 2.0
       }
     }
   }
