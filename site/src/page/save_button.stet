@@ -22,13 +22,13 @@ pub view SaveProblem() {
 // Names each field that's wrong, and says why.
 pub fn note() -> Text {
   var mistakes = List<Text>()
-  if studio.typing_problem is some(problem) {
+  if studio.word_entry.problem is some(problem) {
     kept = "The card still says “{spell(studio.word)}”."
     mistakes.push("the word in step 1. {word_field.advise(problem)} {kept}")
   }
 
   for field in Field.all {
-    problem = studio.entries.problem(field) else continue
+    problem = studio.writing_entries.entry(field).problem else continue
     name = writing_desk.label(field).lower_ascii()
     mistakes.push("the {name} in step 4. {writing_desk.explain(problem)}")
   }

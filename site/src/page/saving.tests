@@ -158,14 +158,15 @@ test "the note names the mistakes in the page's order, and not in the order they
   tab.paste("Second greeting", "W".repeat(31))
   tab.paste("First greeting", "Hi;")
   tab.type("Type a word", "h")
-  expect note(tab) == [
-    "To save, fix the word in step 1. Type at least 2 letters. The card still says “home”.",
-    "Also fix the first greeting in step 4. The pen can't draw “;”.",
-    "Use only A to Z, digits and . , ! ? ' & - here.",
-    "Also fix the second greeting in step 4. A greeting has room for 30 characters at most.",
-    "Also fix the message in step 4.",
-    "A line has room for 36 characters, and can only break at a space.",
-  ].join(" ")
+  expect note(tab)
+    == [
+      "To save, fix the word in step 1. Type at least 2 letters. The card still says “home”.",
+      "Also fix the first greeting in step 4. The pen can't draw “;”.",
+      "Use only A to Z, digits and . , ! ? ' & - here.",
+      "Also fix the second greeting in step 4. A greeting has room for 30 characters at most.",
+      "Also fix the message in step 4.",
+      "A line has room for 36 characters, and can only break at a space.",
+    ].join(" ")
 }
 
 test "a mistake in any of the writing blocks the buttons, whatever is typed in the other fields" {

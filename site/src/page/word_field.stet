@@ -9,16 +9,16 @@ pub view WordField() {
     <label for="word"><span class="step" aria-hidden="true">"1"</span>"Type a word"</label>
     <input
       id="word"
-      value={studio.typed}
+      value={studio.word_entry.typed}
       on.input={studio.type_word(value)}
-      aria-invalid={studio.typing_problem is not none}
+      aria-invalid={studio.word_entry.problem is not none}
       aria-describedby="word-problem"
       autocomplete="off"
       autocapitalize="none"
       spellcheck="false"
     />
     <p id="word-problem" class="problem" role="status">
-      if studio.typing_problem is some(problem) { {advise(problem)} }
+      if studio.word_entry.problem is some(problem) { {advise(problem)} }
     </p>
     <div class="examples">
       "Or try"

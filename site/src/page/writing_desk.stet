@@ -38,7 +38,7 @@ fn hint(field: Field) -> Text {
 }
 
 view WritingField(field: Field) {
-  live problem = studio.entries.problem(field)
+  live entry = studio.writing_entries.entry(field)
 
   <div>
     <label for={field.name}>{label(field)}</label>
@@ -46,24 +46,24 @@ view WritingField(field: Field) {
     if field is :message {
       <textarea
         id={field.name}
-        value={studio.entries.typed(field)}
+        value={@entry.typed}
         on.input={studio.write(field, value)}
-        aria-invalid={@problem is not none}
+        aria-invalid={@entry.problem is not none}
         aria-describedby="hint-{field.name} problem-{field.name}"
         autocomplete="off"
       ></textarea>
     } else {
       <input
         id={field.name}
-        value={studio.entries.typed(field)}
+        value={@entry.typed}
         on.input={studio.write(field, value)}
-        aria-invalid={@problem is not none}
+        aria-invalid={@entry.problem is not none}
         aria-describedby="hint-{field.name} problem-{field.name}"
         autocomplete="off"
       />
     }
     <p id="problem-{field.name}" class="problem" role="status">
-      if @problem is some(problem) { {explain(problem)} }
+      if @entry.problem is some(problem) { {explain(problem)} }
     </p>
   </div>
 }

@@ -1,15 +1,23 @@
-// What's in the three fields for writing, and the last good text of each.
+// What's in the fields for the word and the writing, and what's wrong with it, if anything.
+import ./words { WordError }
 import ./writing { Field, Writing, WritingError }
 
-data Entry { typed: Text, problem: WritingError? = none }
+// Only this file can make an entry, so its problem is always the one that its text has.
+pub type Entry<Problem> { pub readonly typed: Text, pub readonly problem: Problem? = none }
 
-pub type Entries { pub readonly writing: Writing, by_field: [Entry; 3] }
+pub fn for_word(typed: Str) -> Entry<WordError> {
+  _ = words.parse(typed) catch problem { return Entry { typed, problem } }
+  Entry { typed }
+}
 
-pub fn Entries.of(written: Writing) -> Entries {
+// The three fields for writing, and the last good text of each.
+pub type WritingEntries { pub readonly writing: Writing, by_field: [Entry<WritingError>; 3] }
+
+pub fn WritingEntries.of(written: Writing) -> WritingEntries {
   claim result.writing == written and not result.has_mistake()
-  claim every field: Field { result.typed(field) == written.text(field) }
+  claim every field: Field { result.entry(field).typed == written.text(field) }
 
-  Entries {
+  WritingEntries {
     writing: written,
     by_field: [
       Entry { typed: written.first_greeting },
@@ -19,22 +27,24 @@ pub fn Entries.of(written: Writing) -> Entries {
   }
 }
 
-pub fn Entries.typed(self, field: Field) -> Str { @by_field[Int(field)].typed }
-pub fn Entries.problem(self, field: Field) -> WritingError? { @by_field[Int(field)].problem }
-pub fn Entries.has_mistake(self) -> Bool { @by_field.any(entry => entry.problem is not none) }
+pub fn WritingEntries.entry(self, field: Field) -> read Entry<WritingError> {
+  @by_field[Int(field)]
+}
 
-pub fn Entries.enter(edit self, field: Field, typed: Str) {
-  claim @typed(field) == typed
+pub fn WritingEntries.has_mistake(self) -> Bool {
+  @by_field.any(entry => entry.problem is not none)
+}
+
+pub fn WritingEntries.enter(edit self, field: Field, typed: Str) {
+  claim @entry(field).typed == typed
 
   // A mistake leaves the card with its last good text.
-  claim if @problem(field) is not none { @writing == old @writing }
+  claim if @entry(field).problem is not none { @writing == old @writing }
 
   // It neither changes another field nor clears that one's mistake.
   claim every other: Field {
     other == field
-      or (@typed(other) == old @typed(other)
-        and @problem(other) == old @problem(other)
-        and @writing.text(other) == old @writing.text(other))
+      or (@entry(other) == old @entry(other) and @writing.text(other) == old @writing.text(other))
   }
 
   @by_field[Int(field)] = Entry { typed }
@@ -42,9 +52,9 @@ pub fn Entries.enter(edit self, field: Field, typed: Str) {
 }
 
 // Whether some field has text, or a mistake, that it wouldn't have with the other's in its place.
-pub fn Entries.loses_text_to(self, other: Entries) -> Bool {
+pub fn WritingEntries.loses_text_to(self, other: WritingEntries) -> Bool {
   Field.all.any(field => {
     (mine, theirs) = (@writing.text(field), other.writing.text(field))
-    @problem(field) is not none or (mine != "" and mine != theirs)
+    @entry(field).problem is not none or (mine != "" and mine != theirs)
   })
 }
