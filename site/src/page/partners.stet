@@ -6,7 +6,7 @@ import ../rules/words { spell }
 import ./art { Specimen }
 import ./sight
 import ./studio
-import ./word_field
+import ./wording
 
 const page_size = 12
 
@@ -86,16 +86,12 @@ view OwnPartner() {
 
   fn submit() {
     own = words.parse(@text) catch mistake {
-      refuse(word_field.explain(mistake))
+      refuse(wording.why_not_a_word(mistake))
       return
     }
 
     @problem = ""
-    if not studio.try_partner(own) {
-      refuse(
-        "“{spell(own)}” has {own.size} letters, and a partner for “{spell(studio.word)}” needs {studio.word.size}."
-      )
-    }
+    if not studio.try_partner(own) { refuse(wording.partner_of_wrong_length(own, studio.word)) }
   }
 
   fn try_itself() {

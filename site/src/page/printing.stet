@@ -49,7 +49,7 @@ pub view FoldingGuide() {
 pub view Sheet() {
   <div class="sheet">
     if studio.has_mistake {
-      <p>{save_button.note()}</p>
+      <p>{studio.what_to_fix()}</p>
     } else {
       <svg class="fold-marks">
         <line x1="50%" y1="0" x2="50%" y2="5%"/>

@@ -10,7 +10,7 @@ import ../rules/writing { Field, Writing }
 import ./art { CardArt }
 import ./save_button { SaveButton }
 import ./studio
-import ./writing_desk
+import ./wording
 
 // The cards' codes, with the newest first.
 data Kept { codes: List<Text> = [] }
@@ -85,8 +85,7 @@ fn describe(written: Writing) -> Text {
   for field in Field.all {
     text = written.text(field)
     if text == "" { continue }
-    label = writing_desk.label(field).lower_ascii()
-    description.add(", {label}: {writing.lines_of(text).join(" / ")}")
+    description.add(", {wording.label(field).lower_ascii()}: {wording.spoken(text)}")
   }
 
   description

@@ -14,6 +14,7 @@ import ../rules/writing { Field, Writing }
 import ../shapes/balance
 import ../shapes/ways
 import ./turntable
+import ./wording
 
 var work = Drafts(linked_card()?.design else pair("home", "away"))
 var card_style = linked_card()?.style else Style {}
@@ -57,6 +58,8 @@ pub fn card_to_save() -> Card? {
 
   if @has_mistake { none } else { @card }
 }
+
+pub fn what_to_fix() -> Text { wording.what_to_fix(@word_entry, @word, @writing_entries) }
 
 pub fn type_word(text: Str) {
   @word_entry = entries.for_word(text)

@@ -1,6 +1,6 @@
 // The field in which someone types the word for their card.
-import ../rules/words { WordError, max_letters, min_letters }
 import ./studio
+import ./wording
 
 const examples: List<Text> = ["mom", "hello", "hooray", "yeah", "honey"]
 
@@ -18,7 +18,7 @@ pub view WordField() {
       spellcheck="false"
     />
     <p id="word-problem" class="problem" role="status">
-      if studio.word_entry.problem is some(problem) { {advise(problem)} }
+      if studio.word_entry.problem is some(problem) { {wording.mistake_in_word(problem)} }
     </p>
     <div class="examples">
       "Or try"
@@ -29,23 +29,4 @@ pub view WordField() {
       }
     </div>
   </div>
-}
-
-// A phrase in the word's field is probably meant for a greeting.
-pub fn advise(problem: WordError) -> Text {
-  is_phrase = problem is :not_a_letter(character) and character.is_space()
-  if is_phrase {
-    "{explain(problem)} Put the rest in a greeting, in step 4."
-  } else {
-    explain(problem)
-  }
-}
-
-pub fn explain(problem: WordError) -> Text {
-  match problem {
-    :too_short => "Type at least {min_letters} letters."
-    :too_long => "A card has room for {max_letters} letters at most."
-    :not_a_letter(character) if character.is_space() => "Use just one word, with no spaces."
-    :not_a_letter(character) => "The pen can't draw “{character}”. Use the letters A to Z."
-  }
 }

@@ -2,9 +2,10 @@
 import ../card/inside
 import ../card/style { Pen }
 import ../rules/words
-import ../rules/writing { Field, WritingError, max_greeting, max_line, max_lines }
+import ../rules/writing { Field, max_greeting, max_lines }
 import ./art { Ink }
 import ./studio
+import ./wording
 
 pub view WritingDesk() {
   <section class="writing" aria-labelledby="writing-title">
@@ -23,12 +24,6 @@ pub view WritingDesk() {
   </section>
 }
 
-pub table label(field: Field) -> Str {
-  :first_greeting  => "First greeting"
-  :second_greeting => "Second greeting"
-  :message         => "Message"
-}
-
 fn hint(field: Field) -> Text {
   match field {
     :first_greeting => "Above “{words.spell(studio.word)}”, up to {max_greeting} characters"
@@ -41,7 +36,7 @@ view WritingField(field: Field) {
   live entry = studio.writing_entries.entry(field)
 
   <div>
-    <label for={field.name}>{label(field)}</label>
+    <label for={field.name}>{wording.label(field)}</label>
     <small id="hint-{field.name}">{hint(field)}</small>
     if field is :message {
       <textarea
@@ -63,13 +58,13 @@ view WritingField(field: Field) {
       />
     }
     <p id="problem-{field.name}" class="problem" role="status">
-      if @entry.problem is some(problem) { {explain(problem)} }
+      if @entry.problem is some(problem) { {wording.mistake_in_writing(problem)} }
     </p>
   </div>
 }
 
 view Inside(message: Str, pen: Pen) {
-  live spoken = if message == "" { "It's blank." } else { writing.lines_of(message).join(" / ") }
+  live spoken = if message == "" { "It's blank." } else { wording.spoken(message) }
 
   <figure>
     <svg viewBox="-350 -210 700 420" role="img" aria-label="Inside the card: {@spoken}">
@@ -81,15 +76,4 @@ view Inside(message: Str, pen: Pen) {
     </svg>
     <small>"Inside the card"</small>
   </figure>
-}
-
-pub fn explain(problem: WritingError) -> Text {
-  match problem {
-    :cannot_draw(character) =>
-      "The pen can't draw “{character}”. Use only A to Z, digits and . , ! ? ' & - here."
-    :long_greeting => "A greeting has room for {max_greeting} characters at most."
-    :long_run => "A line has room for {max_line} characters, and can only break at a space."
-    :too_many_lines =>
-      "There's room for {max_lines} lines, counting blank ones and those that wrap."
-  }
 }
