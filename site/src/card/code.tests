@@ -1,3 +1,4 @@
+import ../rules/designs { tuned_design }
 import ../rules/words { Word }
 import ../shapes/blend { blend }
 import ../shapes/fit { Fit }
@@ -18,9 +19,7 @@ test "a code spells out its card, in today's order or the older one" {
 }
 
 fn card_from(word: Word, tunings: [Tuning], chosen: Style) -> Card {
-  var made = Design.of(word, word.reversed()) else panic("same letters")
-  for position in 0..min(word.size, tunings.size) { made.tune(position, tunings[position]) }
-  Card { design: made, style: chosen }
+  Card { design: tuned_design(word, word.reversed(), tunings), style: chosen }
 }
 
 test "any card reads back from its code" (word: Word, tunings: List<Tuning>, chosen: Style) {

@@ -1,11 +1,8 @@
 import ../rules/design { Tuning }
-import ../rules/words { Letter, known }
+import ../rules/designs { design_from, design_of, tuned_design }
+import ../rules/words { Letter }
 import ../shapes/helpers { form, look_the_same }
 import ./fixtures { bounds, points_along, text_from, writing_of }
-
-fn design_of(word: Str, partner: Str) -> Design {
-  Design.of(known(word), known(partner)) else panic("the words have the same length")
-}
 
 test "dun, turned over, is written unp" {
   line = letter_strokes(design_of("dun", "unp"))
@@ -26,8 +23,7 @@ test "any design has finite lettering between the ascender and the descender" (
   word: Word,
   tuning: Tuning,
 ) {
-  var design = Design.of(word, word.sorted_by(letter => Int(letter))) else panic("same letters")
-  for position in 0..word.size { design.tune(position, tuning) }
+  design = tuned_design(word, word.sorted_by(letter => Int(letter)), List.filled(word.size, tuning))
   for stroke in letter_strokes(design) {
     expect stroke.points.all(point => point.x.is_finite() and point.y.abs() <= 130.0)
   }
@@ -50,9 +46,7 @@ fn expect_shapes_in_order(design: Design) {
 }
 
 test "any lettering is its shapes from left to right" (steps: List<(Pair, Tuning)>) {
-  word = Word.of(steps.map(step => step.0.upright)) else return
-  var design = Design.of(word, steps.map(step => step.0.turned)) else panic("same length")
-  for position, step in steps { design.tune(position, step.1) }
+  design = design_from(steps) else return
   expect_shapes_in_order(design)
 }
 
@@ -156,9 +150,7 @@ test "however a card is tuned, no greeting touches anything" (
   first: List<u8>,
   second: List<u8>,
 ) {
-  word = Word.of(steps.map(step => step.0.upright)) else return
-  var design = Design.of(word, steps.map(step => step.0.turned)) else panic("same length")
-  for position, step in steps { design.tune(position, step.1) }
+  design = design_from(steps) else return
   expect_all_apart(card_with(design, pen, text_from(first, 30), "g{text_from(second, 29)}"))
 }
 
@@ -221,9 +213,7 @@ test "with no greeting, any lettering is clear of the border and the corner word
   steps: List<(Pair, Tuning)>,
   pen: Pen,
 ) {
-  word = Word.of(steps.map(step => step.0.upright)) else return
-  var design = Design.of(word, steps.map(step => step.0.turned)) else panic("same length")
-  for position, step in steps { design.tune(position, step.1) }
+  design = design_from(steps) else return
   drawn = Drawing.of(Card { design, style: Style { pen } })
   box = bounds(drawn.lettering, pen)
   expect max(-box.left, box.right) < 333.0 and max(-box.top, box.bottom) < 192.5

@@ -2,7 +2,7 @@ import test_tabs { css, open_tab, wait }
 import ../card/drawing { Card, Drawing }
 import ../card/ink
 import ../card/style { Style }
-import ../rules/design { Design }
+import ../rules/designs { design_of }
 import ./helpers { leans, listed_strain, paths }
 
 with test_tabs
@@ -45,7 +45,7 @@ test "the card is drawn with the tuning that the tiles show" {
   expect tab.attribute("Draw shape 4 in way 2", "aria-pressed") == "true"
   expect tab.texts(css(".strain b"))[3] == "{ways.strain(Pair { upright: :e, turned: :a }, 1)}"
 
-  var expected = Design.of(words.known("home"), words.known("away")) else panic("same length")
+  var expected = design_of("home", "away")
   expected.tune(1, Tuning { way: 2, lean: 15 })
   expected.tune(3, Tuning { way: 1, lean: 80 })
   marks = Drawing.of(Card { design: expected, style: Style {} }).lettering
@@ -58,8 +58,7 @@ test "on the longest word, each tile's controls tune their own shape and no othe
   tab.type("Type a word", "birthdaycake")
   tab.type(css("#own-partner"), "unforgetting")
   tab.click("Try it")
-  var expected =
-    Design.of(words.known("birthdaycake"), words.known("unforgetting")) else panic("same length")
+  var expected = design_of("birthdaycake", "unforgetting")
   for position in 0..12 {
     tuning = Tuning { way: 1 + position % 2, lean: 8 * position + 3 }
     tab.click("Draw shape {position + 1} in way {tuning.way + 1}")

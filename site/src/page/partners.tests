@@ -1,5 +1,6 @@
 import test_tabs { BrowserTab, css, open_tab }
 import ../card/ink
+import ../rules/designs { design_of }
 import ./helpers { listed_strain, paths, readings }
 
 with test_tabs
@@ -106,8 +107,7 @@ test "the page admits it when a word has no good partner" {
 test "a partner's picture is its own lettering, turned over" {
   tab = open_tab("/")
   tab.click("sway")
-  made = Design.of(words.known("home"), words.known("sway")) else panic("same length")
-  marks = ink.marks(drawing.letter_strokes(made), :quill)
+  marks = ink.marks(drawing.letter_strokes(design_of("home", "sway")), :quill)
   expect paths(tab, "[aria-label=sway]") == marks.map(mark => mark.path)
   expect tab.attribute(css("[aria-label=sway] svg > g"), "transform") == "rotate(180)"
 }
