@@ -4,7 +4,7 @@ import ../shapes/blend { blend }
 import ../shapes/fit { Fit }
 import ../shapes/geometry
 import ../shapes/helpers { entries, form, look_the_same }
-import ./fixtures { text_from, writing_of }
+import ./fixtures { writing_from, writing_of }
 import ./spacing
 
 const promised_ways: Str = embed "../shapes/promised_ways.txt"
@@ -55,8 +55,7 @@ test "any writing reads back from its code, and never from part of it" (
   second: List<u8>,
   lines: List<List<u8>>,
 ) {
-  message = lines[..min(lines.size, 6)].map(line => text_from(line, 36)).join("\n")
-  written = writing_of(text_from(first, 30), text_from(second, 30), message: message)
+  written = writing_from(first, second, lines)
   expect_whole_or_nothing(Card { ..card_from(word, [], Style {}), writing: written })
 }
 

@@ -21,6 +21,15 @@ pub fn text_from(picks: [u8], limit: Size) -> Text {
     .join("")
 }
 
+// Turns generated numbers into a message that fits, and has no line long enough to wrap.
+pub fn message_from(lines: [List<u8>]) -> Text {
+  lines[..min(lines.size, 6)].map(picks => text_from(picks, 36)).join("\n")
+}
+
+pub fn writing_from(first: [u8], second: [u8], lines: [List<u8>]) -> Writing {
+  writing_of(text_from(first, 30), text_from(second, 30), message: message_from(lines))
+}
+
 // The points that steer a mark's path, which stays among them.
 fn knots(mark: Mark) -> List<Point> {
   numbers =

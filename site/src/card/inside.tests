@@ -1,4 +1,4 @@
-import ./fixtures { bounds, text_from, writing_of }
+import ./fixtures { bounds, message_from, writing_of }
 
 expect lines("", :quill).is_empty()
 
@@ -35,6 +35,5 @@ test "the widest and the tallest messages fit, and their lines are centered and 
 }
 
 test "any message fits" (typed: List<List<u8>>, pen: Pen) {
-  message = typed[..min(typed.size, 6)].map(line => text_from(line, 36)).join("\n")
-  expect_to_fit(writing_of("", "", message: message).message, pen)
+  expect_to_fit(writing_of("", "", message: message_from(typed)).message, pen)
 }

@@ -1,3 +1,4 @@
+import json
 import test_tabs { BrowserTab, css, open_blank_tab, open_tab }
 import ../card/code
 import ../card/drawing { Card, Drawing }
@@ -68,6 +69,11 @@ pub fn greeting_paths(first: Str, second: Str, pen: Pen = :quill) -> List<Text> 
 // The paths of each line in the picture of the inside.
 pub fn inside_paths(tab: BrowserTab) -> List<List<Text>> {
   List.filled_by(tab.count(css("#inside > g")), i => paths(tab, "#inside > g:nth-child({i + 1})"))
+}
+
+// Replaces the shelf with these cards, as another tab might. The first is the newest.
+pub fn store_shelf(tab: BrowserTab, codes: List<Text>) {
+  tab.store(:local, "shelf", "\{\"codes\":{json.encode(codes)}}")
 }
 
 pub const balanced_card = "/?card=home-away-0.50-0.61-0.50-0.64-quill-cream-hints"

@@ -6,7 +6,7 @@ import ../shapes/blend { blend }
 import ../shapes/fit { Fit }
 import ../shapes/geometry { Span, Stroke, turn }
 import ./helpers {
-  birthday_message, inside_paths, leans, open_birthday_card, paths, readings, written,
+  birthday_message, inside_paths, leans, open_birthday_card, paths, readings, store_shelf, written,
 }
 
 with test_tabs
@@ -93,7 +93,7 @@ fn expect_link_and_shelf_to_show(sent: Str, shapes: [List<Stroke>]) {
   expect written(linked) == ["", "", ""] and linked.count(css(".greetings")) == 0
 
   tab = open_tab("/")
-  tab.store(:local, "shelf", "\{\"codes\":[\"{sent}\"]}")
+  store_shelf(tab, [sent])
   expect paths(tab, ".shelf .lettering") == lettering
   tab.click(css(".shelf .picture"))
   expect paths(tab, "#card .lettering") == lettering

@@ -1,6 +1,6 @@
 // Nothing is saved, copied or kept while a field shows a mistake.
 import test_tabs { BrowserTab, becomes_true, css, open_tab, role, wait }
-import ./helpers { fields, greeting_paths, leans, paths, readings }
+import ./helpers { fields, greeting_paths, leans, paths, readings, store_shelf }
 
 with test_tabs
 
@@ -231,7 +231,7 @@ table Step        | button: Str             | word: Str? {
 fn words_let_out(tab: BrowserTab) -> List<Text> {
   earlier_files = tab.downloads().size
   tab.set_clipboard("")
-  tab.store(:local, "shelf", `{"codes":[]}`)
+  store_shelf(tab, [])
   for button in ["Save SVG", "Save spinning SVG", "Copy link", "Keep on shelf"] {
     tab.click(button)
   }
@@ -251,7 +251,7 @@ test "after any entry and any step, each button gives a card for the field's wor
   tab.type("Type a word", entry.typed)
   expect words_let_out(tab) == from_each_button(entry.word)
 
-  tab.store(:local, "shelf", `{"codes":["up-dn-0.50-0.50-quill-cream-hints"]}`)
+  store_shelf(tab, ["up-dn-0.50-0.50-quill-cream-hints"])
   tab.click(step.button)
   expect words_let_out(tab) == from_each_button(step.word else entry.word)
 }

@@ -1,7 +1,8 @@
 import test_tabs { BrowserTab, css, open_tab, wait }
-import ../card/fixtures { text_from, writing_of }
+import ../card/fixtures { writing_from }
 import ./helpers {
-  greeting_paths, inside_paths, leans, open_birthday_card, open_on_phone, paths, readings, written,
+  greeting_paths, inside_paths, leans, open_birthday_card, open_on_phone, paths, readings,
+  store_shelf, written,
 }
 
 with test_tabs
@@ -29,6 +30,16 @@ test "a kept card is there on a later visit, just as it was" {
   expect leans(later) == ["none", "10", "none", "50"]
     and paths(later, "#card .lettering") == lettering
   expect later.attribute(css("#card .paper"), "fill") == "#fbdcd9"
+}
+
+// Browsers already have shelves in this form, so it's spelled out here, with no helper.
+test "the shelf is stored as its cards' codes in JSON, with the newest first" {
+  tab = open_tab("/")
+  tab.store(:local, "shelf", `{"codes":["no-on-quill-cream-hints-0.50-0.50"]}`)
+  expect names(tab) == ["no / on"]
+  keep(tab, "mom")
+  expect tab.stored(:local, "shelf")
+    == `{"codes":["mom-wow-0.50-0.50-0.50-quill-cream-hints","no-on-quill-cream-hints-0.50-0.50"]}`
 }
 
 test "a card is kept once, but a retuned one is another card" {
@@ -73,7 +84,7 @@ test "a card that couldn't be stored isn't called kept" {
 
 test "a damaged card on the shelf doesn't hide the others" {
   tab = open_tab("/")
-  tab.store(:local, "shelf", `{"codes":["nonsense","no-on-quill-cream-hints-0.50-0.50"]}`)
+  store_shelf(tab, ["nonsense", "no-on-quill-cream-hints-0.50-0.50"])
   expect names(tab) == ["no / on"]
 }
 
@@ -93,7 +104,7 @@ test "opening a kept card doesn't lose the tuning that's been done since it was 
 
 test "a card that was kept under its older code isn't kept twice, and can be removed and put back" {
   tab = open_tab("/")
-  tab.store(:local, "shelf", `{"codes":["home-away-quill-cream-hints-0.50-0.50-0.50-0.50"]}`)
+  store_shelf(tab, ["home-away-quill-cream-hints-0.50-0.50-0.50-0.50"])
   expect tab.is_visible("On your shelf")
   tab.click("Remove home / away")
   expect names(tab).is_empty()
@@ -266,12 +277,10 @@ test "any kept card's writing can be read back from what's shown and said" (
   lines: List<List<u8>>,
 ) {
   set_time_limit(120s)
-  typed = lines[..min(lines.size, 6)].map(picks => text_from(picks, 36)).join("\n")
-  written_card = writing_of(text_from(first, 30), text_from(second, 30), typed)
+  written_card = writing_from(first, second, lines)
   plain = code.read("no-on-0.50-0.50-quill-cream-hints") else panic("the code is valid")
   tab = open_tab("/")
-  kept_code = code.write(Card { ..plain, writing: written_card })
-  tab.store(:local, "shelf", json.encode(Kept { codes: [kept_code] }))
+  store_shelf(tab, [code.write(Card { ..plain, writing: written_card })])
 
   // None of these lines is long enough to wrap on paper, and a blank one is printed too.
   printed = written_card.message.lines().map(line => "{line}")

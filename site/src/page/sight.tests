@@ -1,5 +1,5 @@
 import test_tabs { BrowserTab, css, open_blank_tab }
-import ./helpers { readings }
+import ./helpers { readings, store_shelf }
 
 with test_tabs
 
@@ -66,8 +66,7 @@ const screens: List<Screen> = [
 fn open_crowded(screen: Screen) -> BrowserTab {
   tab = open_in(screen)
   tab.set_frame_rate(10)
-  codes = List.filled_by(5, i => "\"no-on-0.{i}-0.50-quill-cream-hints\"")
-  tab.store(:local, "shelf", "\{\"codes\":[{codes.join(",")}]}")
+  store_shelf(tab, List.filled_by(5, i => "no-on-0.{i}-0.50-quill-cream-hints"))
   tab.paste("Message", "Hi")
   tab.focus(css(".shelf li:first-child .picture"))
   tab.press("enter")
