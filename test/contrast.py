@@ -7,16 +7,10 @@ sys.dont_write_bytecode = True
 import chromium
 from chromium import Tab
 from picture import Picture, columns, contrast, grown, points, rows
+from results import exit_code, report
 
 BALANCED = "?card=home-away-0.50-0.61-0.50-0.64-quill-cream-hints"
 PAPERS = ["fbf4e4", "171c3a", "fbdcd9", "1f4537", "c93a26", "ffffff"]
-failures = []
-
-
-def report(is_right, what):
-    print(f"{'ok' if is_right else 'FAILED'}: {what}")
-    if not is_right:
-        failures.append(what)
 
 
 def open_card(browser, home, **device):
@@ -164,7 +158,7 @@ def main():
             check_focus(tab, "in high contrast")
             check_stage(tab)
 
-    return 1 if failures else 0
+    return exit_code()
 
 
 sys.exit(main())

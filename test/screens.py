@@ -17,6 +17,7 @@ sys.dont_write_bytecode = True
 import chromium
 import sheet
 from chromium import Tab
+from results import exit_code, report
 
 UPRIGHT, TURNED = (1, 1), (-1, -1)
 POSES = {UPRIGHT: "upright", TURNED: "turned", (-1, 1): "mirrored", (1, -1): "flipped"}
@@ -29,11 +30,7 @@ def as_address(kind, contents):
 
 class Judge:
     def __init__(self, browser):
-        self.tab, self.failures = Tab(browser, "about:blank"), 0
-
-    def report(self, is_right, what):
-        self.failures += not is_right
-        print(f"{'ok' if is_right else 'FAILED'}: {what}")
+        self.tab = Tab(browser, "about:blank")
 
     def expect(self, name, tab, selector, size, reference, zoom, pose):
         """Looks at the middle of an element, where `reference` should be, `zoom` times its size."""
@@ -52,7 +49,7 @@ class Judge:
         wrong = {each: self.tab.run(COMPARE, shot, reference, *placing, each) for each in POSES}
         is_right = [each for each in POSES if wrong[each] == 0] == [pose]
         counts = ", ".join(f"{wrong[each]} if {POSES[each]}" for each in POSES)
-        self.report(is_right, f"{name} is {POSES[pose]}. Wrong pixels: {counts}")
+        report(is_right, f"{name} is {POSES[pose]}. Wrong pixels: {counts}")
 
     def expect_card(self, name, tab, selector, png, pose):
         """Looks at the card in an <svg>, short of its rounded corners."""
@@ -128,7 +125,7 @@ def check_shelf(judge, tab, png):
     judge.expect_card("under the pointer, a kept card", tab, ".picture svg", png, TURNED)
 
 
-def check_lookalikes(judge, browser, home):
+def check_lookalikes(browser, home):
     """Keeps cards that would print nearly alike, and looks at each in the same spot on the shelf."""
     greetings = ["Hi.0A", "Hi.2E.0A", "Hi.2C.0A", ".0AHi", "Hi.0AHi"]
     messages = ["Il", "lI", "O0", "0O", "a.2Db", "a.2D_b", "W" * 20]
@@ -151,7 +148,7 @@ def check_lookalikes(judge, browser, home):
         tab.run(show_only, place)
         box = tab.box(".shelf ul")
         looks.add(tab.screenshot(x=box["x"], y=box["y"], width=box["width"], height=300, scale=1))
-    judge.report(len(looks) == len(codes), f"{len(codes)} kept cards have {len(looks)} looks")
+    report(len(looks) == len(codes), f"{len(codes)} kept cards have {len(looks)} looks")
     tab.run("() => localStorage.clear()")
 
 
@@ -171,7 +168,7 @@ def check_files(judge, tab, downloads, png):
         judge.expect_card(f"after {seconds} s, the spinning SVG", viewer, "svg", png, pose)
 
 
-def check_balance(judge, browser, home):
+def check_balance(browser, home):
     link = f"?card=congratulate-perseverance-{'0.50-' * 12}quill-cream-hints"
     tab = Tab(browser, home + link, width=390)
     tab.wait_for("#card")
@@ -186,8 +183,8 @@ def check_balance(judge, browser, home):
         }"""
     )
     seconds = time.monotonic() - start
-    judge.report(leans == [59, 74, 61, 50, 36, 47, 56, 45, 48, 51, 49], f"the leans are {leans}")
-    judge.report(seconds < 1, f"twelve letters took {seconds:.2f} s, of the 1 s allowed")
+    report(leans == [59, 74, 61, 50, 36, 47, 56, 45, 48, 51, 49], f"the leans are {leans}")
+    report(seconds < 1, f"twelve letters took {seconds:.2f} s, of the 1 s allowed")
 
 
 def main():
@@ -214,15 +211,15 @@ def main():
         check_files(judge, tab, downloads, png)
 
         print("With nearly the same writing:")
-        check_lookalikes(judge, browser, home)
+        check_lookalikes(browser, home)
 
         print("Balancing:")
-        check_balance(judge, browser, home)
+        check_balance(browser, home)
 
         print("On paper:")
-        sheet.check(judge, browser, home)
+        sheet.check(browser, home)
 
-    return 1 if judge.failures else 0
+    return exit_code()
 
 
 sys.exit(main())

@@ -6,6 +6,7 @@ import math
 import chromium
 import pdf
 from chromium import Tab
+from results import report
 
 # In inches, and upright, since it's the page that has to ask for landscape.
 PAPERS = {"A4": (8.27, 11.69), "US Letter": (8.5, 11)}
@@ -92,13 +93,13 @@ def faults(page, front, inside):
     return [name for name, holds in checks.items() if not holds]
 
 
-def check(judge, browser, home):
+def check(browser, home):
     for name, message in MESSAGES.items():
         link = f"?card=mom-wow-0.50-0.50-0.50-{GREETINGS}.0A{message}-quill-midnight-hints"
         tab = Tab(browser, home + link, scheme="dark")
         tab.wait_for("#card .greetings")
         front, inside = tab.run(STROKES, "#front"), tab.run(STROKES, "#inside")
-        judge.report(bool(inside) == bool(message), f"the page shows {name}")
+        report(bool(inside) == bool(message), f"the page shows {name}")
 
         # This leaves a notice on the page, which mustn't be printed.
         tab.click("Copy link")
@@ -108,21 +109,21 @@ def check(judge, browser, home):
                 tab.run(START_TURNING)
                 wrong = faults(print_page(tab, size, with_extras), front, inside)
                 extras = "with" if with_extras else "without"
-                judge.report(not wrong, f"{name} on {paper}, {extras} backgrounds {wrong or ''}")
+                report(not wrong, f"{name} on {paper}, {extras} backgrounds {wrong or ''}")
 
-    check_mistake(judge, tab)
+    check_mistake(tab)
 
 
-def check_mistake(judge, tab):
+def check_mistake(tab):
     tab.run("() => { window.dialogs = 0; window.print = () => window.dialogs++ }")
     tab.run(TYPE, "#first_greeting", "Hi :)")
     tab.wait_for("#save-problem:not(:empty)")
     tab.click("Print card")
     page = print_page(tab, PAPERS["A4"], True)
-    judge.report(page.has_text and not page.shapes, "during a mistake, only text is printed")
+    report(page.has_text and not page.shapes, "during a mistake, only text is printed")
 
     tab.run(TYPE, "#first_greeting", "Hi")
     tab.wait_for("#save-problem:empty")
     tab.click("Print card")
     dialogs = chromium.wait_for("the print dialog", lambda: tab.run("() => window.dialogs"))
-    judge.report(dialogs == 1, "Print card opens the dialog, but not during the mistake")
+    report(dialogs == 1, "Print card opens the dialog, but not during the mistake")
