@@ -2,6 +2,7 @@
 import markup
 import ../rules/words { spell }
 import ./drawing { Card, Drawing, border_inset, corner_radius, height, width }
+import ./frames
 import ./ink { Mark }
 import ./style { Pen }
 
@@ -16,7 +17,7 @@ pub fn spinning(card: Card) -> Text {
 }
 
 fn document(card: Card, across: F64, down: F64, content: Html) -> Text {
-  view_box = "{-across / 2.0} {-down / 2.0} {across} {down}"
+  view_box = frames.view_box(across, down)
   svg: Html = """
     <svg xmlns="http://www.w3.org/2000/svg" viewBox="{view_box}" width="{across}" height="{down}">
     <title>{spell(card.design.word)}, which turns over to read {spell(card.design.partner)}</title>

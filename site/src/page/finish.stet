@@ -1,5 +1,6 @@
 // The choice of pen and paper, and the buttons that save the card.
 import icons { Icon }
+import ../card/frames
 import ../card/style { Paper, Pen, Style }
 import ./downloads
 import ./link
@@ -13,7 +14,7 @@ pub view Finish() {
     <h2 id="finish-title"><span class="step" aria-hidden="true">"5"</span>"Finish and save"</h2>
     <div class="panel">
       // On a phone, the card itself has been scrolled out of sight by now.
-      <svg class="preview" viewBox="-370 -250 740 500" aria-hidden="true"><use href="#card"/></svg>
+      <svg class="preview" viewBox={frames.preview} aria-hidden="true"><use href="#card"/></svg>
       <Materials chosen={studio.card.style}/>
       <div>
         <SaveProblem/>

@@ -1,5 +1,6 @@
 // The sheet that's printed in place of the page, and how to fold it.
 import icons { Icon }
+import ../card/frames
 import ./save_button { SaveButton }
 import ./studio
 
@@ -57,10 +58,10 @@ pub view Sheet() {
         <line x1="0" y1="50%" x2="3.5%" y2="50%"/>
         <line x1="96.5%" y1="50%" x2="100%" y2="50%"/>
       </svg>
-      <svg class="inside" viewBox="-350 -210 700 420">
+      <svg class="inside" viewBox={frames.snug}>
         <use href="#inside" transform="rotate(180)"/>
       </svg>
-      <svg class="front" viewBox="-350 -210 700 420"><use href="#front"/></svg>
+      <svg class="front" viewBox={frames.snug}><use href="#front"/></svg>
     }
   </div>
 }

@@ -5,6 +5,7 @@ import storage
 import widgets/toasts
 import ../card/code
 import ../card/drawing { Card, Drawing }
+import ../card/frames
 import ../rules/words { spell }
 import ../rules/writing { Field, Writing }
 import ./art { CardArt }
@@ -101,7 +102,7 @@ view KeptCard(card: Card, name: Str, on.remove) {
 
   <li>
     <button class="plain picture" aria-label="Open {@spoken}" on.click={open()}>
-      <svg viewBox="-350 -210 700 420" aria-hidden="true">
+      <svg viewBox={frames.snug} aria-hidden="true">
         <CardArt drawing={Drawing.of(card)}/>
       </svg>
     </button>

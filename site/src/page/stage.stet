@@ -1,12 +1,11 @@
 // The table that the card lies on. The view from across it is a <use> of the very same elements.
 import icons { Icon }
+import ../card/frames
 import ../rules/words { spell }
 import ../shapes/glance { Glance }
 import ./art { CardArt }
 import ./studio
 import ./turntable
-
-const room_to_turn = 490.0
 
 live design = studio.card.design
 live at_a_glance = Glance.of(@design)
@@ -20,7 +19,7 @@ pub view Stage() {
       <Caption opening="This way up" is_turned={@is_turned}/>
     </figure>
     <figure class="far">
-      <svg viewBox="-370 -240 740 480" role="img" aria-label="The same card, turned over">
+      <svg viewBox={frames.stage} role="img" aria-label="The same card, turned over">
         <use href="#card" transform="rotate(180)"/>
       </svg>
       <Caption opening="Turned over" is_turned={not @is_turned}/>
@@ -63,10 +62,10 @@ view Caption(opening: Str, is_turned: Bool) {
 
 view TurningCard() {
   live angle = turntable.motion.angle.floor_mod(360.0).round_to(2)
-  live scale = turntable.motion.scale_to_fit(room_to_turn).round_to(3)
+  live scale = turntable.motion.scale_to_fit(frames.turning_height).round_to(3)
 
   <svg
-    viewBox="-370 -240 740 480"
+    viewBox={frames.stage}
     role="img"
     aria-label="The card"
     on.pointerdown={turntable.grab(event)}

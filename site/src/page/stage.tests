@@ -42,7 +42,7 @@ test "neither view is a mirror image" {
     (outer, inner) = (tab.bounding_box(frame), tab.bounding_box(card))
     middle_x = outer.x + outer.width / 2.0 - inner.x
     middle_y = outer.y + outer.height / 2.0 - inner.y
-    scale = outer.width / 740.0 * room_to_turn / (700.0 * sin + 420.0 * cos)
+    scale = outer.width / 740.0 * frames.turning_height / (700.0 * sin + 420.0 * cos)
     for (x, y) in [(330.0, 190.0), (330.0, -190.0), (-330.0, 190.0), (-330.0, -190.0)] {
       (across, down) = (x * cos - y * sin, x * sin + y * cos)
       tab.point_at(card, middle_x + scale * across, middle_y + scale * down)

@@ -1,4 +1,5 @@
 // The fields in which someone writes their greetings and their message.
+import ../card/frames
 import ../card/inside
 import ../card/style { Pen }
 import ../rules/words
@@ -17,7 +18,7 @@ pub view WritingDesk() {
       <WritingField field={:first_greeting}/>
       <WritingField field={:second_greeting}/>
       // On a phone, the card itself has been scrolled out of sight by now.
-      <svg class="front" viewBox="-350 -210 700 420" aria-hidden="true"><use href="#front"/></svg>
+      <svg class="front" viewBox={frames.snug} aria-hidden="true"><use href="#front"/></svg>
       <WritingField field={:message}/>
       <Inside message={studio.card.writing.message} pen={studio.card.style.pen}/>
     </div>
@@ -67,7 +68,7 @@ view Inside(message: Str, pen: Pen) {
   live spoken = if message == "" { "It's blank." } else { wording.spoken(message) }
 
   <figure>
-    <svg viewBox="-350 -210 700 420" role="img" aria-label="Inside the card: {@spoken}">
+    <svg viewBox={frames.snug} role="img" aria-label="Inside the card: {@spoken}">
       <g id="inside" stroke={inside.ink_color}>
         for i, marks in inside.lines(message, pen) key i {
           <Ink marks={marks} pen={pen}/>
