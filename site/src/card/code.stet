@@ -2,6 +2,9 @@
 // "no-on-0.50-2.35-quill-cream-hints", whose numbers are the way and the lean of each shape. It
 // ends in a word, since a number that had been cut short would still be a number. Any writing comes
 // before the style, so that a code can't lose it and still have an ending.
+//
+// That ending is "hints" for a card with corner words, and "bare" for one without. Links that have
+// been sent say so, and new ones have to as well.
 import ../rules/design { Design, Lean, Tuning, WayIndex }
 import ../rules/words { spell }
 import ../rules/writing { Field, Writing }
@@ -10,10 +13,10 @@ import ./style { Paper, Pen, Style }
 
 pub fn write(card: Card) -> Text {
   (made, chosen) = (card.design, card.style)
-  hints = if chosen.has_hints { "hints" } else { "bare" }
+  corners = if chosen.has_corner_words { "hints" } else { "bare" }
   var middle = made.tunings.map(tuning => "{tuning.way}.{tuning.lean}").join("-")
   if card.writing != Writing() { middle.add("-{write_writing(card.writing)}") }
-  "{spell(made.word)}-{spell(made.partner)}-{middle}-{chosen.pen.name}-{chosen.paper.name}-{hints}"
+  "{spell(made.word)}-{spell(made.partner)}-{middle}-{chosen.pen.name}-{chosen.paper.name}-{corners}"
 }
 
 const unescaped = ascii_set_where(c => c is 'A'..='Z' | 'a'..='z' | '0'..='9' | ' ')
@@ -62,14 +65,14 @@ fn read_writing(part: Str) -> Writing? {
   if write_writing(written) == part { written } else { none }
 }
 
-fn read_style(pen: Str, paper: Str, hints: Str) -> Style? {
-  has_hints = match hints {
+fn read_style(pen: Str, paper: Str, corners: Str) -> Style? {
+  has_corner_words = match corners {
     "hints" => true
     "bare" => false
     else => return none
   }
 
-  Style { pen: try Pen.from_name(pen), paper: try Paper.from_name(paper), has_hints }
+  Style { pen: try Pen.from_name(pen), paper: try Paper.from_name(paper), has_corner_words }
 }
 
 fn read_tuning(text: Str) -> Tuning? {

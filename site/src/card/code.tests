@@ -14,7 +14,7 @@ test "a code spells out its card, in today's order or the older one" {
   card = read(text) else panic("the code is valid")
   expect spell(card.design.word) == "no" and spell(card.design.partner) == "on"
   expect card.design.tunings == [Tuning { way: 0, lean: 50 }, Tuning { way: 2, lean: 35 }]
-  expect card.style == Style { pen: :brush, paper: :moss, has_hints: false }
+  expect card.style == Style { pen: :brush, paper: :moss, has_corner_words: false }
   expect card.writing == Writing()
 }
 

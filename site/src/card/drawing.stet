@@ -20,7 +20,7 @@ pub const border_inset = 14.0
 
 const room_for_lettering = 560.0
 const largest_scale = 1.3
-const hint_scale = 0.17
+const corner_word_scale = 0.17
 
 // A greeting has a strip of its own, between the lettering and the words in the corners.
 const greeting_middle = Point { x: 0, y: -114 }
@@ -35,13 +35,19 @@ claim -greeting_middle.y + room_for_greeting.down <= height / 2.0 - border_inset
 claim max(room_for_greeting.across, room_between_greetings.across)
   <= width / 2.0 - border_inset - 4.0
 
-const room_between_hints = Reach { across: 330, down: 143 }
+const room_between_corner_words = Reach { across: 330, down: 143 }
 
 // A stroke that stays this near the middle of its line is short of the corner words at any scale.
 const tallest_letter = 102.0
 
 pub data Card { design: Design, style: Style, writing: Writing = Writing() }
-pub data Drawing { style: Style, lettering: List<Mark>, greetings: List<Mark>, hints: List<Mark> }
+
+pub data Drawing {
+  style: Style,
+  lettering: List<Mark>,
+  greetings: List<Mark>,
+  corner_words: List<Mark>,
+}
 
 pub fn Drawing.of(card: Card) -> Drawing {
   claim result.style == card.style
@@ -54,7 +60,11 @@ pub fn Drawing.of(card: Card) -> Drawing {
     style: card.style,
     lettering: ink.marks(line, card.style.pen, scale: lettering_scale(card, line)),
     greetings: greetings(card.writing, card.style.pen),
-    hints: if card.style.has_hints { hints(card.design, card.style.pen) } else { [] },
+    corner_words: if card.style.has_corner_words {
+      corner_words(card.design, card.style.pen)
+    } else {
+      []
+    },
   }
 }
 
@@ -64,7 +74,7 @@ fn lettering_scale(card: Card, line: [Stroke]) -> F64 {
   }
 
   // With no greeting it has its usual size, unless that would touch a corner word.
-  claim if touches_a_hint(card, line, scale_for(line)) returns touches {
+  claim if touches_a_corner_word(card, line, scale_for(line)) returns touches {
     card.writing.has_greeting() or touches or identical(result, scale_for(line))
   }
 
@@ -73,16 +83,19 @@ fn lettering_scale(card: Card, line: [Stroke]) -> F64 {
     return scale_to_fit(line, pen, room_between_greetings, usual)
   }
 
-  if touches_a_hint(card, line, usual) { return scale_to_fit(line, pen, room_between_hints, usual) }
+  if touches_a_corner_word(card, line, usual) {
+    return scale_to_fit(line, pen, room_between_corner_words, usual)
+  }
+
   usual
 }
 
 // A hairline can be carried past the height of a tall letter. This asks whether the ink really
 // meets, since every other card has to keep the size that it was sent with.
-fn touches_a_hint(card: Card, line: [Stroke], scale: F64) -> Bool {
+fn touches_a_corner_word(card: Card, line: [Stroke], scale: F64) -> Bool {
   tall = line.filter(stroke => stroke.points.any(point => point.y.abs() > tallest_letter))
-  if not card.style.has_hints or tall.is_empty() { return false }
-  corners = hint_trails(card.design, card.style.pen)
+  if not card.style.has_corner_words or tall.is_empty() { return false }
+  corners = corner_word_trails(card.design, card.style.pen)
   ink.trails(tall, card.style.pen, scale: scale).any(trail => corners.any(it => it.touches(trail)))
 }
 
@@ -141,14 +154,16 @@ fn greeting(line: [Stroke], pen: Pen, middle: Point) -> List<Mark> {
   ink.marks(line, pen, scale: scale, at: middle)
 }
 
-fn hints(design: Design, pen: Pen) -> List<Mark> { hint_trails(design, pen).map(Mark.of) }
+fn corner_words(design: Design, pen: Pen) -> List<Mark> {
+  corner_word_trails(design, pen).map(Mark.of)
+}
 
 // Each word goes in the corner that's at the top left when the lettering reads as that word.
-fn hint_trails(design: Design, pen: Pen) -> List<Trail> {
+fn corner_word_trails(design: Design, pen: Pen) -> List<Trail> {
   corner = Point { x: 40.0 - width / 2.0, y: 46.0 - height / 2.0 }
-  word = ink.trails(plain_word(design.word), pen, scale: hint_scale, at: corner)
+  word = ink.trails(plain_word(design.word), pen, scale: corner_word_scale, at: corner)
   turned = geometry.turn(plain_word(design.partner))
-  word + ink.trails(turned, pen, scale: hint_scale, at: corner.turned())
+  word + ink.trails(turned, pen, scale: corner_word_scale, at: corner.turned())
 }
 
 // A word in ordinary small letters, which starts at the origin.

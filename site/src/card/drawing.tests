@@ -66,10 +66,11 @@ test "long lettering is shrunk to four fifths of the card, and short lettering i
   expect scale_for(letter_strokes(design_of("no", "on"))) == 1.3
 }
 
-test "the hints can be left off" {
+test "the corner words can be left off" {
   design = design_of("no", "ou")
-  expect Drawing.of(Card { design, style: Style {} }).hints.size == 8
-  expect Drawing.of(Card { design, style: Style { has_hints: false } }).hints.is_empty()
+  expect Drawing.of(Card { design, style: Style {} }).corner_words.size == 8
+  expect Drawing.of(Card { design, style: Style { has_corner_words: false } }).corner_words
+    .is_empty()
 }
 
 test "each word is spelled out in the corner that's at the top left when it's read" {
@@ -77,10 +78,10 @@ test "each word is spelled out in the corner that's at the top left when it's re
   corner = Point { x: -310, y: -164 }
   (i, l) = (form("i", "small"), form("l", "small"))
   (word, partner) = (spacing.set_in_line([i, l]), spacing.set_in_line([l, i]))
-  upright = ink.marks(geometry.shift(word, 16.5), :marker, scale: hint_scale, at: corner)
+  upright = ink.marks(geometry.shift(word, 16.5), :marker, scale: corner_word_scale, at: corner)
   turned = geometry.turn(geometry.shift(partner, 16.5))
-  expect hints(design, :marker)
-    == upright + ink.marks(turned, :marker, scale: hint_scale, at: Point { x: 310, y: 164 })
+  expect corner_words(design, :marker)
+    == upright + ink.marks(turned, :marker, scale: corner_word_scale, at: Point { x: 310, y: 164 })
 }
 
 fn card_with(design: Design, pen: Pen, first: Str, second: Str) -> Card {
@@ -116,11 +117,11 @@ fn expect_all_apart(card: Card) {
 
   var edge = -195.5
   for marks in [
-    drawn.hints[..word],
+    drawn.corner_words[..word],
     drawn.greetings[..first],
     drawn.lettering[..],
     drawn.greetings[first..],
-    drawn.hints[word..],
+    drawn.corner_words[word..],
   ] {
     if marks.is_empty() { continue }
     box = bounds(marks, pen)
@@ -160,7 +161,7 @@ test "every letter in a corner is clear of the border, and of the tallest letter
   tallest = bounds(ink.marks([upright], pen, scale: largest_scale), pen).top
   for letter in Letter.all {
     design = design_of(letter.name.repeat(12), letter.name.repeat(12))
-    box = bounds(hints(design, pen)[..plain_word(design.word).size], pen)
+    box = bounds(corner_words(design, pen)[..plain_word(design.word).size], pen)
     expect box.left > -330.0 and box.right < 0.0 and box.top > -190.0 and box.bottom < tallest - 0.5
   }
 }
@@ -172,10 +173,10 @@ fn gap(lettering: [Mark], corners: [Mark], pen: Pen) -> F64 {
     box = bounds([mark], pen)
     if -140.0 < box.top and box.bottom < 140.0 { continue }
     points = points_along(mark)
-    for hint in corners {
-      for b in points_along(hint) {
+    for other in corners {
+      for b in points_along(other) {
         for a in points {
-          least = min(least, a.distance(b) - (mark.width + hint.width) / 2.0)
+          least = min(least, a.distance(b) - (mark.width + other.width) / 2.0)
         }
       }
     }
@@ -197,12 +198,13 @@ test "with no greeting, the lettering shrinks only if it would touch a corner wo
       line = letter_strokes(design)
       before = ink.marks(line, pen, scale: min(1.3, 560.0 / Span.of(line).width()))
       drawn = Drawing.of(Card { design, style: Style { pen } })
-      expect gap(drawn.lettering, drawn.hints, pen) > 0.0
+      expect gap(drawn.lettering, drawn.corner_words, pen) > 0.0
       if drawn.lettering == before { continue }
 
       shrunk += 1
-      expect gap(before, drawn.hints, pen) < 1.0
-      expect Drawing.of(Card { design, style: Style { pen, has_hints: false } }).lettering == before
+      expect gap(before, drawn.corner_words, pen) < 1.0
+      expect Drawing.of(Card { design, style: Style { pen, has_corner_words: false } }).lettering
+        == before
     }
   }
 
@@ -217,5 +219,5 @@ test "with no greeting, any lettering is clear of the border and the corner word
   drawn = Drawing.of(Card { design, style: Style { pen } })
   box = bounds(drawn.lettering, pen)
   expect max(-box.left, box.right) < 333.0 and max(-box.top, box.bottom) < 192.5
-  expect gap(drawn.lettering, drawn.hints, pen) > 0.0
+  expect gap(drawn.lettering, drawn.corner_words, pen) > 0.0
 }

@@ -1,5 +1,5 @@
 // Sets shapes side by side on a line.
-import ../shapes/geometry { Span, Stroke, is_in_reach, is_slid }
+import ../shapes/geometry { Span, Stroke, is_modest_across, is_slid }
 
 const gap = 33.0
 
@@ -40,7 +40,7 @@ fn side_by_side(shapes: [List<Stroke>]) -> List<Stroke> {
   // No shape lands on an earlier one, or to the left of it.
   claim every i, shape in shapes {
     start = stroke_count(shapes[..i])
-    if is_in_reach(result[..start]) and is_in_reach(shape) {
+    if is_modest_across(result[..start]) and is_modest_across(shape) {
       stands_clear(result[..start], result[start..start + shape.size])
     }
   }
@@ -52,7 +52,7 @@ fn side_by_side(shapes: [List<Stroke>]) -> List<Stroke> {
 
 // How far to the right a shape has to go to stand clear of the line so far.
 fn clearance(line: [Stroke], shape: [Stroke]) -> F64 {
-  claim if is_in_reach(line) and is_in_reach(shape) {
+  claim if is_modest_across(line) and is_modest_across(shape) {
     stands_clear(line, geometry.shift(shape, result))
   }
 
@@ -60,7 +60,7 @@ fn clearance(line: [Stroke], shape: [Stroke]) -> F64 {
   var distance = -F64.infinity()
   for i, band in bands {
     // The middle band is the one that has the small letters.
-    invariant if is_in_reach(line) and is_in_reach(shape) {
+    invariant if is_modest_across(line) and is_modest_across(shape) {
       distance <= 3e6 and (i <= 1 or distance >= overlap(line, shape, bands[1]) + gap)
     }
 

@@ -55,7 +55,7 @@ pub fn Spin.release(edit self, start: F64) {
 }
 
 // The card shrinks as it turns on end, so as to stay within the height that it's given.
-pub fn Spin.scale_to_fit(self, room: F64) -> F64 {
+pub fn Spin.scale_while_turning(self, max_height: F64) -> F64 {
   radians = @angle.to_radians()
-  min(1.0, room / (width * radians.sin().abs() + height * radians.cos().abs()))
+  min(1.0, max_height / (width * radians.sin().abs() + height * radians.cos().abs()))
 }

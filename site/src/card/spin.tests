@@ -40,5 +40,5 @@ test "the card is set upright by the shortest way" {
   expect spin.angle == rest and not spin.is_turned()
 }
 
-expect Spin { angle: 180.0 }.scale_to_fit(490.0) == 1.0
-expect Spin { angle: 90.0 }.scale_to_fit(490.0).is_near(0.7, 0.001)
+expect Spin { angle: 180.0 }.scale_while_turning(490.0) == 1.0
+expect Spin { angle: 90.0 }.scale_while_turning(490.0).is_near(0.7, 0.001)

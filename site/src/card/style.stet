@@ -24,5 +24,5 @@ pub data Style {
   pen: Pen = :quill,
   paper: Paper = :cream,
   // Whether the two words are spelled out in the corners, like the indexes of a playing card.
-  has_hints: Bool = true,
+  has_corner_words: Bool = true,
 }

@@ -33,7 +33,7 @@ fn art(drawn: Drawing) -> Html {
   """
     <g fill="{paper.color}">{outline(0.0)}</g>
     <g fill="none" stroke="{paper.trim}">{outline(border_inset)}</g>
-    <g stroke="{paper.trim}">{inked(drawn.hints, drawn.style.pen)}</g>
+    <g stroke="{paper.trim}">{inked(drawn.corner_words, drawn.style.pen)}</g>
     <g stroke="{paper.ink}">{inked(in_ink, drawn.style.pen)}</g>
     """
 }

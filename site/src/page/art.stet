@@ -25,7 +25,9 @@ pub view CardArt(drawing: Drawing) {
     fill="none"
     stroke={@paper.trim}
   />
-  <g class="hints" stroke={@paper.trim}><Ink marks={drawing.hints} pen={drawing.style.pen}/></g>
+  <g class="corner-words" stroke={@paper.trim}>
+    <Ink marks={drawing.corner_words} pen={drawing.style.pen}/>
+  </g>
   if not drawing.greetings.is_empty() {
     <g class="greetings" stroke={@paper.ink}>
       <Ink marks={drawing.greetings} pen={drawing.style.pen}/>

@@ -52,7 +52,7 @@ fn paint(context: OffscreenCanvasRenderingContext2D, drawn: Drawing) {
   context.scale(1.0, drawn.style.pen.flatness)
   context.line_cap = :round
   context.line_join = :round
-  paint_marks(context, drawn.hints, paper.trim)
+  paint_marks(context, drawn.corner_words, paper.trim)
   paint_marks(context, drawn.greetings, paper.ink)
   paint_marks(context, drawn.lettering, paper.ink)
 }

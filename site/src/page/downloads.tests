@@ -56,13 +56,13 @@ fn under_the_nib(at: Point, pen: Pen) -> Point {
 }
 
 // `edge` is so near the edge of something that a pixel there may be a mixture.
-type Part = lettering | hint | border | paper | outside | edge
+type Part = lettering | corner_word | border | paper | outside | edge
 
-fn part_at(at: Point, lettering: [Trail], hints: [Trail], pen: Pen) -> Part {
+fn part_at(at: Point, lettering: [Trail], corner_words: [Trail], pen: Pen) -> Part {
   blur = 0.3 + 0.25 / pen.flatness
   for (part, distance, margin) in [
     (Part.lettering, distance_to_ink(lettering, under_the_nib(at, pen)), blur),
-    (Part.hint, distance_to_ink(hints, under_the_nib(at, pen)), blur),
+    (Part.corner_word, distance_to_ink(corner_words, under_the_nib(at, pen)), blur),
     (Part.border, (distance_to_paper(at) + 14.0).abs() - 0.5, 0.25),
     (Part.paper, distance_to_paper(at), 0.4),
   ] {
@@ -83,20 +83,20 @@ fn is_ink(found: Str, ink: Str) -> Bool {
 // Compares one pixel in every 25, and returns how many of each part it found.
 fn expect_picture_of(card: Card, picture: Picture) -> Map<Part, Int> {
   drawn = Drawing.of(card)
-  (lettering, hints) =
-    ((drawn.lettering + drawn.greetings).map(Trail.of), drawn.hints.map(Trail.of))
+  (lettering, corner_words) =
+    ((drawn.lettering + drawn.greetings).map(Trail.of), drawn.corner_words.map(Trail.of))
   paper = card.style.paper
   var counts = Map<Part, Int>(), wrong = List<Text>()
   for row in 0..1260 {
     // Each row starts at its own offset, so that a thin line can't fall between the columns.
     for column in 7 * row % 25..2100 by 25 {
       at = Point { x: (F64(column) + 0.5) / 3.0 - 350.0, y: (F64(row) + 0.5) / 3.0 - 210.0 }
-      part = part_at(at, lettering, hints, card.style.pen)
+      part = part_at(at, lettering, corner_words, card.style.pen)
       counts.get_or_insert(part, 0) += 1
       found = picture.color_at(column, row)
       is_right = match part {
         :lettering => is_ink(found, paper.ink)
-        :hint => is_ink(found, paper.trim)
+        :corner_word => is_ink(found, paper.trim)
         :border => found == "{paper.trim}ff"
         :paper => found == "{paper.color}ff"
         :outside => found == "#00000000"
@@ -131,7 +131,7 @@ test "the PNG is a picture of the card, with every pen" {
   card = card_for(text)
   counts = expect_picture_of(card, save(open_tab("/?card={text}")))
   for part in [Part.lettering, :border, :paper, :outside] { expect (counts.get(part) else 0) > 100 }
-  expect ((counts.get(:hint) else 0) > 10) == card.style.has_hints
+  expect ((counts.get(:corner_word) else 0) > 10) == card.style.has_corner_words
   expect (counts.get(:edge) else 0) < 5000
 }
 

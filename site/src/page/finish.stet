@@ -66,8 +66,8 @@ view Materials(chosen: Style) {
       <input
         type="checkbox"
         role="switch"
-        checked={chosen.has_hints}
-        on.change={studio.set_style(Style { ..chosen, has_hints: checked })}
+        checked={chosen.has_corner_words}
+        on.change={studio.set_style(Style { ..chosen, has_corner_words: checked })}
       />
       "Words in the corners"
     </label>

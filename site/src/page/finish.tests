@@ -9,19 +9,21 @@ fn attributes(svg: Str, name: Str) -> List<Text> {
 }
 
 fn card_paths(tab: BrowserTab) -> List<Text> {
-  paths(tab, "#card .hints") + paths(tab, "#card .greetings") + paths(tab, "#card .lettering")
+  paths(tab, "#card .corner-words")
+    + paths(tab, "#card .greetings")
+    + paths(tab, "#card .lettering")
 }
 
 test "the pen, the paper and the corners can be changed" {
   tab = open_tab("/")
-  expect paths(tab, "#card .hints").size > 8
+  expect paths(tab, "#card .corner-words").size > 8
   tab.click("Marker")
   tab.click("Midnight paper")
   tab.click("Words in the corners")
   expect tab.attribute(css("#card .lettering > g"), "transform") == "rotate(-35) scale(1 1)"
   expect tab.attribute(css("#card .paper"), "fill") == "#171c3a"
   expect tab.attribute(css("#card .lettering"), "stroke") == "#f4d68a"
-  expect paths(tab, "#card .hints").is_empty()
+  expect paths(tab, "#card .corner-words").is_empty()
 }
 
 test "the SVG has the strokes and colors that are on the page, and is upright" {

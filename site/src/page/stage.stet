@@ -62,7 +62,7 @@ view Caption(opening: Str, is_turned: Bool) {
 
 view TurningCard() {
   live angle = turntable.motion.angle.floor_mod(360.0).round_to(2)
-  live scale = turntable.motion.scale_to_fit(frames.turning_height).round_to(3)
+  live scale = turntable.motion.scale_while_turning(frames.turning_height).round_to(3)
 
   <svg
     viewBox={frames.stage}

@@ -16,7 +16,7 @@ import ../shapes/ways
 import ./turntable
 import ./wording
 
-var work = Drafts(linked_card()?.design else pair("home", "away"))
+var work = Drafts(linked_card()?.design else opening_design())
 var card_style = linked_card()?.style else Style {}
 pub var writing_entries = WritingEntries.of(linked_card()?.writing else Writing())
 
@@ -41,8 +41,8 @@ pub live drawing = Drawing.of(@card)
 
 fn linked_card() -> Card? { code.read(try router.query("card")) }
 
-fn pair(word: Str, partner: Str) -> Design {
-  Design.of(words.known(word), words.known(partner)) else panic("the words have the same length")
+fn opening_design() -> Design {
+  Design.of(words.known("home"), words.known("away")) else panic("the words have the same length")
 }
 
 fn suggest(word: Word) -> List<Suggestion> {

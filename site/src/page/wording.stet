@@ -48,7 +48,11 @@ pub fn mistake_in_writing(problem: WritingError) -> Text {
 }
 
 // Names each field that's wrong, in the page's order, and says why.
-pub fn what_to_fix(word_entry: Entry<WordError>, on_card: Word, writing_entries: WritingEntries) -> Text {
+pub fn what_to_fix(
+  word_entry: Entry<WordError>,
+  on_card: Word,
+  writing_entries: WritingEntries,
+) -> Text {
   var mistakes = List<Text>()
   if word_entry.problem is some(problem) {
     kept = "The card still says “{spell(on_card)}”."

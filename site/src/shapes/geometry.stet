@@ -110,7 +110,7 @@ pub data Span { left: F64, right: F64 }
 pub fn Span.of(strokes: [Stroke]) -> Span { Span.between(strokes, -F64.infinity(), F64.infinity()) }
 
 // Proofs about rounding need a limit on the numbers. A whole card is only 700 wide.
-pub spec fn is_in_reach(strokes: [Stroke]) -> Bool {
+pub spec fn is_modest_across(strokes: [Stroke]) -> Bool {
   every stroke in strokes {
     every point in stroke.points { -1e6 <= point.x <= 1e6 }
   }
@@ -130,14 +130,14 @@ spec fn Span.fits(self, strokes: [Stroke], top: F64, bottom: F64) -> Bool {
 
 // Looks only between two heights. With no ink there, each side is infinitely far behind the other.
 pub fn Span.between(strokes: [Stroke], top: F64, bottom: F64) -> Span {
-  claim if is_in_reach(strokes) { result.fits(strokes, top, bottom) }
+  claim if is_modest_across(strokes) { result.fits(strokes, top, bottom) }
 
   var span = Span { left: F64.infinity(), right: -F64.infinity() }
   for i, stroke in strokes {
-    invariant if is_in_reach(strokes) { span.fits(strokes[..i], top, bottom) }
+    invariant if is_modest_across(strokes) { span.fits(strokes[..i], top, bottom) }
 
     for j, point in stroke.points {
-      invariant if is_in_reach(strokes) {
+      invariant if is_modest_across(strokes) {
         span.fits(strokes[..i], top, bottom) and span.covers(stroke.points[..j], top, bottom)
       }
 
