@@ -1,4 +1,4 @@
-// Nothing is saved, copied or kept while a field shows a mistake.
+// Nothing is saved, printed, copied or kept while a field shows a mistake.
 import test_tabs { BrowserTab, becomes_true, css, open_tab, role, wait }
 import ./helpers { fields, greeting_paths, leans, paths, readings, store_shelf }
 

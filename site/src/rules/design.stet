@@ -47,7 +47,6 @@ pub fn Design.of(word: Word, partner: Word) -> Design? {
 // One pair for each shape, from left to right as the upright card has them.
 pub fn Design.pairs(self) -> List<Pair> {
   claim result.size == @word.size
-  claim result[0].upright == @word[0] and result[0].turned == @partner[@partner.size - 1]
 
   // Read upright, the shapes spell the word. Read from the other end, they spell the partner.
   claim result.map(pair => pair.upright) == @word

@@ -60,7 +60,7 @@ fn is_other_tuning(draft: Design, current: Design) -> Bool {
   have_same_words(draft, current) and draft.is_tuned() and draft != current
 }
 
-// Whether a reset or a kept card has displaced some tuning of the current words.
+// Whether Balance, a reset or a kept card has displaced some tuning of the current words.
 pub fn Drafts.has_earlier_tuning(self) -> Bool {
   @earlier.any(draft => is_other_tuning(draft, @current))
 }

@@ -13,7 +13,7 @@ expect parse_greeting("Grüße") fails WritingError.cannot_draw('ß')
 expect parse_greeting("Hi 🎂") fails WritingError.cannot_draw('🎂')
 expect parse_message("Hi\n“you”") fails WritingError.cannot_draw('“')
 
-test "of the ASCII characters that show, just the ticket's are taken, and as they are" {
+test "of the ASCII characters that show, just letters, digits and . , ! ? ' & - are taken, and as they are" {
   taken = "ABCDEFGHIJKLMNOPQRSTUVWXYZabcdefghijklmnopqrstuvwxyz0123456789.,!?'&-"
   for code in 33..127 {
     character = Char(u8(code))
