@@ -1,4 +1,4 @@
-import test_tabs { css, open_tab }
+import test_tabs { css, open_tab, wait }
 
 with test_tabs
 
@@ -6,6 +6,24 @@ test "the page opens on a finished example" {
   tab = open_tab("/")
   expect tab.value("Type a word") == "home"
   expect tab.texts(css("figcaption b")) == ["home", "away"]
+}
+
+test "the card in README.md is made as it says" {
+  tab = open_tab("/")
+  tab.type("Type a word", "hello")
+  expect tab.texts(css("figcaption b")) == ["hello", "alley"]
+  expect tab.value("Lean of shape 5") == "50" and tab.texts(css(".verdict")).last() == "fair a"
+  tab.click("Balance")
+  expect tab.value("Lean of shape 5") == "61" and tab.texts(css(".verdict")).last() == "clear a"
+  tab.type("First greeting", "Just saying")
+  tab.type("Second greeting", "See you at the bowling")
+  tab.type("Message", "Saturday at seven. Bring socks!")
+  tab.click("Brush")
+  tab.click("Rose paper")
+  wait(1s)
+  writing = "Just_saying.0ASee_you_at_the_bowling.0ASaturday_at_seven.2E_Bring_socks.21"
+  expect tab.address() == "/?card=hello-alley-0.50-0.50-0.50-0.50-0.61-{writing}-brush-rose-hints"
+  expect tab.is_enabled("Print card")
 }
 
 test "a new word gets its best partner" {
